@@ -1,0 +1,170 @@
+// The bands, what the colony has built on them, and the credits that pay for it.
+import json { Json }
+import ./climate { Aid, Band }
+import ./farming
+import ./worlds { Latitude, World, band_count }
+
+pub type Item = dust | mirror | greenhouse | farm
+pub Item is Json
+
+const first_credits = 120
+
+// Each new mirror costs more than the last, so it pays to move the old ones about.
+const first_mirror_price = 40
+const mirror_price_rise = 5
+const dust_price = 6
+const greenhouse_price = 24
+const farm_price = 30
+pub const greenhouse_refund = 12
+
+pub type Obstacle = no_room | no_farmland | too_cold | under_water | too_dear(short_by: Int)
+
+pub type Estate {
+  pub readonly world: World,
+  pub readonly bands: List<Band>,
+  pub readonly farms: List<Size>,
+  pub readonly credits: Int,
+  pub readonly parked_mirrors: Size,
+  mirrors_bought: Size,
+}
+  claim @bands.size == band_count and @farms.size == band_count
+  claim @credits >= 0
+  claim every latitude: Latitude { @farms[Int(latitude)] <= @world.plots(latitude) }
+  // Every mirror that was bought is either aimed at one band or parked.
+  claim @mirrors_bought == @parked_mirrors + @bands.sum(band => band.aid.mirrors)
+  claim every method { @world == old @world }
+
+pub fn Estate.new(world: World) -> Estate {
+  claim result.world == world
+
+  Estate {
+    world,
+    bands: climate.without_aid(world.bands_at_dawn()),
+    farms: List.filled(band_count, 0),
+    credits: first_credits,
+    parked_mirrors: 0,
+    mirrors_bought: 0,
+  }
+}
+
+pub fn Estate.band(self, at: Latitude) -> Band { @bands[Int(at)] }
+
+pub fn Estate.count(self, item: Item, at: Latitude) -> Size {
+  match item {
+    :dust => @band(at).aid.dust
+    :mirror => @band(at).aid.mirrors
+    :greenhouse => @band(at).aid.greenhouses
+    :farm => @farms[Int(at)]
+  }
+}
+
+pub fn Estate.limit(self, item: Item, at: Latitude) -> Size {
+  match item {
+    :dust => climate.max_dust
+    :mirror => climate.max_mirrors
+    :greenhouse => climate.max_greenhouses
+    :farm => @world.plots(at)
+  }
+}
+
+pub fn Estate.price(self, item: Item) -> Int {
+  match item {
+    :dust => dust_price
+    :mirror if @parked_mirrors > 0 => 0
+    :mirror => first_mirror_price + mirror_price_rise * @mirrors_bought
+    :greenhouse => greenhouse_price
+    :farm => farm_price
+  }
+}
+
+// Why one more of an item can't go on a band, or none if it can.
+pub fn Estate.obstacle(self, item: Item, at: Latitude) -> Obstacle? {
+  if @limit(item, at) == 0 { return :no_farmland }
+  if @count(item, at) >= @limit(item, at) { return :no_room }
+  if item == :farm {
+    match farming.condition(@band(at).temperature) {
+      :frozen | :melting => return :too_cold
+      :flooded => return :under_water
+      :thawed => {}
+    }
+  }
+
+  if @price(item) > @credits { :too_dear(@price(item) - @credits) } else { none }
+}
+
+spec fn same_temperatures(a: [Band], b: [Band]) -> Bool {
+  a.size == b.size and every i in 0..a.size {
+    a[i].temperature == b[i].temperature and a[i].sunlight == b[i].sunlight
+  }
+}
+
+pub fn Estate.add(edit self, item: Item, at: Latitude) -> Bool {
+  spec has_room = old @count(item, at) < old @limit(item, at)
+  spec is_fit = item != :farm or 0 <= old @band(at).temperature < 2200
+  claim result == (has_room and is_fit and old @price(item) <= old @credits)
+  claim if result { @credits == old @credits - old @price(item) } else { identical(self, old self) }
+  claim if result { @count(item, at) == old @count(item, at) + 1 }
+  claim same_temperatures(@bands, old @bands)
+
+  if @obstacle(item, at) is not none { return false }
+  @credits -= @price(item)
+  match item {
+    :dust => @bands[Int(at)].aid.dust += 1
+    :mirror => {
+      if @parked_mirrors > 0 { @parked_mirrors -= 1 } else { @mirrors_bought += 1 }
+      @bands[Int(at)].aid.mirrors += 1
+    }
+    :greenhouse => @bands[Int(at)].aid.greenhouses += 1
+    :farm => @farms[Int(at)] += 1
+  }
+
+  true
+}
+
+// Parks a mirror, or takes a greenhouse down for scrap. Dust and farms can't be taken back.
+pub fn Estate.remove(edit self, item: Item, at: Latitude) -> Bool {
+  claim result == (item is :mirror | :greenhouse and old @count(item, at) > 0)
+  claim if result {
+    @count(item, at) == old @count(item, at) - 1
+  } else {
+    identical(self, old self)
+  }
+
+  claim same_temperatures(@bands, old @bands)
+
+  if @count(item, at) == 0 { return false }
+  match item {
+    :dust | :farm => return false
+    :mirror => {
+      @bands[Int(at)].aid.mirrors -= 1
+      @parked_mirrors += 1
+    }
+    :greenhouse => {
+      @bands[Int(at)].aid.greenhouses -= 1
+      @credits += greenhouse_refund
+    }
+  }
+
+  true
+}
+
+pub fn Estate.earn(edit self, wages: Size) {
+  claim identical(self, Estate { ..old self, credits: old @credits + wages })
+
+  @credits += wages
+}
+
+// Runs the climate for a year, and returns the harvest at the end of it.
+pub fn Estate.pass_year(edit self) -> Size {
+  claim @bands == climate.after_a_year(old @bands) and @credits == old @credits
+
+  @bands = climate.after_a_year(@bands)
+  var harvest = 0
+  for at in 0..band_count {
+    temperature = @bands[at].temperature
+    harvest += @farms[at] * farming.crop(temperature)
+    @farms[at] = farming.farms_left(@farms[at], temperature)
+  }
+
+  harvest
+}
