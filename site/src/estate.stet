@@ -92,7 +92,7 @@ pub fn Estate.obstacle(self, item: Item, at: Latitude) -> Obstacle? {
   if @price(item) > @credits { :too_dear(@price(item) - @credits) } else { none }
 }
 
-spec fn same_temperatures(a: [Band], b: [Band]) -> Bool {
+pub spec fn same_temperatures(a: [Band], b: [Band]) -> Bool {
   a.size == b.size and every i in 0..a.size {
     a[i].temperature == b[i].temperature and a[i].sunlight == b[i].sunlight
   }

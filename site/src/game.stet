@@ -1,0 +1,119 @@
+// A whole game, which is changed only by the player's orders. There's no chance in it, so a world
+// and a list of orders are all that has to be saved.
+import json { Json }
+import ./climate { Band }
+import ./colony { Colony }
+import ./estate { Estate, Item }
+import ./worlds { Latitude, World }
+
+// The vault has the power to wake people until the end of this year.
+pub const last_year = 40
+
+// The game is won when this many harvests in a row have fed the whole colony, all of it awake.
+pub const harvests_to_win = 3
+
+// The credits that a worker earns in a year when nobody goes hungry.
+pub const wage = 2
+const first_food = 120
+
+pub type Order = add(Item, Latitude) | remove(Item, Latitude) | wake(Int) | end_year
+pub Order is Json
+
+pub type Outcome = won | all_asleep | out_of_time
+
+// What happened in one year. `bands` are as they were while it ran, before their temperatures
+// moved.
+pub data YearRecord {
+  bands: List<Band>,
+  workers: Size,
+  unfed: Size,
+  wages: Size,
+  harvest: Size,
+  farms_lost: Int,
+  food_left: Size,
+}
+
+pub type Game {
+  pub readonly estate: Estate,
+  pub readonly colony: Colony,
+  pub readonly past: List<YearRecord> = [],
+  pub readonly full_harvests: Size = 0,
+}
+  claim @colony.awake + @colony.asleep == @estate.world.colonists
+  claim @past.size <= last_year
+  claim every method { @estate.world == old @estate.world }
+
+pub fn Game.new(world: World) -> Game {
+  claim result.estate.world == world
+
+  Game { estate: Estate(world), colony: Colony(world.colonists, first_food) }
+}
+
+pub fn Game.year(self) -> Int { @past.size + 1 }
+
+pub fn Game.outcome(self) -> Outcome? {
+  if @full_harvests >= harvests_to_win { return :won }
+  if @colony.awake == 0 { return :all_asleep }
+  if @past.size >= last_year { :out_of_time } else { none }
+}
+
+// Returns false if the order isn't allowed.
+pub fn Game.apply(edit self, order: Order) -> Bool {
+  claim if not result { identical(self, old self) }
+  claim if old @outcome() is not none { not result }
+
+  // Whatever the order, more people are awake only if there's a year of food for them all.
+  claim if @colony.awake > old @colony.awake { @colony.food >= @colony.awake }
+  claim if order != :end_year { @colony.food == old @colony.food }
+
+  // Temperatures move only as a year ends, and then just as the energy balance says.
+  claim if result and order == :end_year {
+    @estate.bands == climate.after_a_year(old @estate.bands)
+  } else {
+    estate.same_temperatures(@estate.bands, old @estate.bands)
+  }
+
+  if @outcome() is not none { return false }
+  match order {
+    :add(item, at) => @estate.add(item, at)
+    :remove(item, at) => @estate.remove(item, at)
+    :wake(count) => @colony.wake(count)
+    :end_year => {
+      @end_year()
+      true
+    }
+  }
+}
+
+// The workers eat from the stores first, since the harvest doesn't come until the year is over.
+fn Game.end_year(edit self) {
+  require @past.size < last_year
+  claim @estate.bands == climate.after_a_year(old @estate.bands)
+  claim @colony.awake == min(old @colony.awake, old @colony.food)
+
+  (bands, farms) = (@estate.bands, @estate.farms.sum())
+  unfed = @colony.feed()
+  wages = if unfed == 0 { wage * @colony.awake } else { 0 }
+  @estate.earn(wages)
+  harvest = @estate.pass_year()
+  @colony.store(harvest)
+
+  is_full_harvest = @colony.asleep == 0 and harvest >= @colony.awake
+  @full_harvests = if is_full_harvest { @full_harvests + 1 } else { 0 }
+  @past.push(YearRecord {
+    bands,
+    workers: @colony.awake,
+    unfed,
+    wages,
+    harvest,
+    farms_lost: farms - @estate.farms.sum(),
+    food_left: @colony.food,
+  })
+}
+
+// An order that's refused is skipped, so no saved list can make a game that breaks the rules.
+pub fn replay(world: World, orders: [Order]) -> Game {
+  var game = Game(world)
+  for order in orders { _ = game.apply(order) }
+  game
+}

@@ -1,0 +1,44 @@
+fn after_years(start: Game, years: Int) -> Game {
+  var game = copy start
+  for _ in 0..years { expect game.apply(:end_year) }
+  game
+}
+
+test "a year's work is paid, and its food is eaten" {
+  game = replay(:hibernia, [:wake(8), :add(:dust, :equator), :end_year])
+  expect (game.year(), game.estate.credits, game.colony.food) == (2, 120 - 6 + 40, 100)
+}
+
+test "a hungry year earns nothing" {
+  game = replay(:hibernia, [:wake(58), :end_year, :end_year])
+  expect game.past.map(year => (year.workers, year.unfed, year.wages))
+    == [(70, 0, 140), (50, 20, 0)]
+  expect (game.colony.awake, game.colony.asleep) == (50, 250)
+}
+
+test "a crew that does nothing lasts ten years, and then the game takes no more orders" {
+  expect after_years(Game(:hibernia), 10).outcome() is none
+  var game = after_years(Game(:hibernia), 11)
+  expect game.outcome() == some(:all_asleep)
+  expect not game.apply(:end_year) and not game.apply(:add(:dust, :equator))
+}
+
+test "a colony that never empties its vault runs out of time" {
+  var game = Game(:hibernia)
+  game.colony.store(1000)
+  expect after_years(game, 39).outcome() is none
+  expect after_years(game, 40).outcome() == some(:out_of_time)
+}
+
+test "stores alone don't win the game" {
+  var game = Game(:hibernia)
+  game.colony.store(10_000)
+  expect game.apply(:wake(288))
+  expect after_years(game, 5).full_harvests == 0
+}
+
+test "no orders lose a colonist or run up a debt" (world: World, orders: List<Order>) {
+  game = replay(world, orders)
+  expect game.colony.awake + game.colony.asleep == world.colonists
+  expect game.estate.credits >= 0
+}
