@@ -1,3 +1,6 @@
+import ./farming
+import ./helpers { orders_in, winning_plan }
+
 fn after_years(start: Game, years: Int) -> Game {
   var game = copy start
   for _ in 0..years { expect game.apply(:end_year) }
@@ -41,4 +44,39 @@ test "no orders lose a colonist or run up a debt" (world: World, orders: List<Or
   game = replay(world, orders)
   expect game.colony.awake + game.colony.asleep == world.colonists
   expect game.estate.credits >= 0
+}
+
+test "every world can be won, by orders that are all allowed" {
+  world = each(World.all)
+  var game = Game(world)
+  for order in orders_in(winning_plan(world)) { expect game.apply(order) }
+  expect game.outcome() == some(:won)
+  expect game.past[game.past.size - 3..].all(
+    year => year.workers == world.colonists <= year.harvest
+  )
+}
+
+test "a short harvest starts the count of full ones again" {
+  orders = orders_in(winning_plan(:hibernia))
+  var game = replay(:hibernia, orders[..orders.size - 1])
+  expect game.full_harvests == 2
+  while game.apply(:add(:mirror, :equator)) {}
+  expect game.apply(:end_year)
+  expect (game.full_harvests, game.outcome()) == (0, none)
+}
+
+fn conditions_after(plan: Str) -> List<farming.Condition> {
+  game = replay(:hibernia, orders_in(plan))
+  game.estate.bands.map(band => farming.condition(band.temperature))
+}
+
+test "the first budget thaws one band, and nothing if it's spread over three" {
+  expect conditions_after("+2m4 +5d4\n" + "+1d4\n".repeat(7))[4] == :thawed
+
+  spread = "+1m3 +1m5 +1d3 +2d4 +2d5\n" + "+1d3 +1d4 +1d5\n".repeat(9)
+  expect conditions_after(spread).all(condition => condition == :frozen)
+}
+
+test "aid that's left on a thawed band floods it" {
+  expect conditions_after("+2m4 +5d4\n" + "+1d4 +1g4\n".repeat(8))[4] == :flooded
 }
