@@ -1,0 +1,130 @@
+// Looks ahead by running the game's own rules, so a forecast is exact until the player acts.
+import ./climate { Band, Temperature, thaw_point }
+import ./colony { Colony }
+import ./estate { Estate }
+import ./farming { flood_point }
+
+// How far the chart and its warnings look ahead.
+pub const horizon = 10
+
+// Long enough for a band that's near its tipping point to fall one way or the other.
+pub const century = 100
+
+// The planet now, and after each of the coming years.
+pub type Future = List<List<Band>>
+
+pub fn as_it_stands(bands: [Band], years: Size) -> Future {
+  claim result.size == years + 1 and result[0] == bands
+  claim every year in 0..years { result[year + 1] == climate.after_a_year(result[year]) }
+
+  var future: Future = [bands]
+  for year in 0..years { future.push(climate.after_a_year(future[year])) }
+  future
+}
+
+pub fn unaided(bands: [Band]) -> Future { as_it_stands(climate.without_aid(bands), century) }
+
+// What happens if the player replaces the dust that's buried each year.
+pub fn with_dust_kept_up(bands: [Band], years: Size) -> Future {
+  var future: Future = [bands]
+  for year in 0..years {
+    var next = climate.after_a_year(future[year])
+    for at, band in bands { next[at].aid = band.aid }
+    future.push(next)
+  }
+
+  future
+}
+
+// One band's temperatures through a future.
+pub fn track(future: [List<Band>], at: Size) -> List<Int> {
+  future.map(bands => Int(bands[at].temperature))
+}
+
+// The first year in which a track climbs to a level from below.
+pub fn first_rise(temperatures: [Int], level: Int) -> Int? {
+  claim if result is some(year) { temperatures[year - 1] < level <= temperatures[year] }
+  claim every year in 1..(result else temperatures.size) {
+    not (temperatures[year - 1] < level <= temperatures[year])
+  }
+
+  for year in 1..temperatures.size {
+    if temperatures[year - 1] < level <= temperatures[year] { return year }
+  }
+
+  none
+}
+
+// The first year in which a track drops below a level.
+pub fn first_fall(temperatures: [Int], level: Int) -> Int? {
+  claim if result is some(year) { temperatures[year] < level <= temperatures[year - 1] }
+  claim every year in 1..(result else temperatures.size) {
+    not (temperatures[year] < level <= temperatures[year - 1])
+  }
+
+  for year in 1..temperatures.size {
+    if temperatures[year] < level <= temperatures[year - 1] { return year }
+  }
+
+  none
+}
+
+// How many years away each turn in a band's fortunes is, if it's coming at all.
+pub data Outlook { thaws: Int?, refreezes: Int?, floods: Int?, drains: Int? }
+
+pub fn outlook(temperatures: [Int]) -> Outlook {
+  // A band that can be farmed now is never lost without a warning.
+  claim if temperatures.size > 0 and 0 <= temperatures[0] < 2200 {
+    (result.refreezes is none and result.floods is none) == temperatures.all(it => 0 <= it < 2200)
+  }
+
+  Outlook {
+    thaws: first_rise(temperatures, thaw_point),
+    refreezes: first_fall(temperatures, thaw_point),
+    floods: first_rise(temperatures, flood_point),
+    drains: first_fall(temperatures, flood_point),
+  }
+}
+
+// For each band, whether it's thawed and would stay so with no aid anywhere on the planet.
+pub fn holds_unaided(bands: [Band]) -> List<Bool> {
+  future = unaided(bands)
+  List.filled_by(bands.size, at => track(future, at).all(temperature => temperature >= thaw_point))
+}
+
+// The lowest temperature from which a band would end up thawed with no aid anywhere, starting with
+// its neighbors as they are. It's none if even a band at the edge of flooding would freeze again.
+pub fn tipping_point(bands: [Band], at: Size) -> Temperature? {
+  if not ends_thawed(bands, at, flood_point) { return none }
+  var too_cold: Temperature = -75 * climate.degree, warm_enough: Temperature = flood_point
+  while warm_enough - too_cold > 1 {
+    middle = (too_cold + warm_enough) / 2
+    if ends_thawed(bands, at, middle) { warm_enough = middle } else { too_cold = middle }
+  }
+
+  warm_enough
+}
+
+fn ends_thawed(bands: [Band], at: Size, from: Temperature) -> Bool {
+  var start: List<Band> = bands
+  start[at].temperature = from
+  unaided(start)[century][at].temperature >= thaw_point
+}
+
+pub fn next_harvest(now: Estate) -> Size {
+  var estate = copy now
+  estate.pass_year()
+}
+
+// How many years everyone is fed for, if `woken` more are woken now and nothing else is done. It's
+// none if the food lasts past the horizon.
+pub fn years_of_food(colony_now: Colony, estate_now: Estate, woken: Int = 0) -> Int? {
+  var colony = copy colony_now, estate = copy estate_now
+  _ = colony.wake(woken)
+  for year in 0..=horizon {
+    if colony.feed() > 0 { return year }
+    colony.store(estate.pass_year())
+  }
+
+  none
+}

@@ -1,0 +1,73 @@
+import ./game { Game }
+import ./helpers { orders_in, winning_plan }
+import ./worlds { World }
+
+// A game from partway through a real one, even from the middle of a year.
+fn game_at(world: World, order_count: u8) -> Game {
+  orders = orders_in(winning_plan(world))
+  game.replay(world, orders[..min(Int(order_count), orders.size)])
+}
+
+fn with_equator_at(temperature: Temperature) -> List<Band> {
+  var bands = World.hibernia.bands_at_dawn()
+  bands[4].temperature = temperature
+  bands
+}
+
+test "what's forecast is what happens" (world: World, order_count: u8) {
+  var played = game_at(world, order_count)
+  future = as_it_stands(played.estate.bands, horizon)
+  harvest = next_harvest(played.estate)
+  fed_for = years_of_food(played.colony, played.estate) else horizon + 1
+  for year in 1..=horizon {
+    if not played.apply(:end_year) { return }
+    record = played.past.last() else panic("a year has passed")
+    expect played.estate.bands == future[year]
+    if year == 1 { expect record.harvest == harvest }
+    if year <= fed_for + 1 { expect (record.unfed > 0) == (year == fed_for + 1) }
+  }
+}
+
+test "keeping the dust up is forecast as buying a load each year" {
+  start = game.replay(:hibernia, orders_in("+2m4 +5d4"))
+  played = game.replay(:hibernia, orders_in("+2m4 +5d4\n.\n" + "+1d4\n".repeat(4)))
+  var bands = copy start.estate.bands
+  bands = climate.after_a_year(bands)
+  bands[4].aid.dust += 1
+  expect track(with_dust_kept_up(bands, 4), 4)[4] == played.estate.bands[4].temperature
+}
+
+test "an outlook gives the first year of each crossing" {
+  expect outlook([-50, 0, 2199, 2200, 2199, 0, -1, 0])
+    == Outlook { thaws: 1, floods: 3, drains: 4, refreezes: 6 }
+
+  nothing = Outlook { thaws: none, floods: none, drains: none, refreezes: none }
+  expect outlook(each([], [5], [-3000, -1, -3000])) == nothing
+}
+
+test "a hundredth of a degree either side of the tipping point decides a band's fate" {
+  point = tipping_point(with_equator_at(-3000), 4) else panic("the equator has one")
+  expect -500 < point < 0
+  expect track(unaided(with_equator_at(point)), 4)[century] > 0
+  expect track(unaided(with_equator_at(point - 1)), 4)[century] < 0
+}
+
+test "the plains have a tipping point only once their tropic has thawed" {
+  var bands = with_equator_at(1000)
+  expect tipping_point(bands, 2) is none
+  bands[3].temperature = 1000
+  expect tipping_point(bands, 2) is not none
+}
+
+test "a band that's thawed only by its aid doesn't hold" {
+  var bands = with_equator_at(0)
+  bands[1] = Band { ..bands[1], temperature: 1500, aid: climate.Aid { mirrors: 6 } }
+  expect holds_unaided(bands) == [false, false, false, false, true, false, false, false, false]
+}
+
+test "waking people shortens the years of food" {
+  start = Game(:hibernia)
+  expect years_of_food(start.colony, start.estate) == 10
+  expect years_of_food(start.colony, start.estate, woken: 28) == 3
+  expect years_of_food(start.colony, start.estate, woken: 108) == 1
+}
