@@ -1,0 +1,47 @@
+// A button for each band, laid out so that each is level with its stripe of the globe.
+import icons { Icon }
+import ./estate { Item }
+import ./farming
+import ./session
+import ./words
+import ./worlds { Latitude }
+
+pub view BandList() {
+  <div class="bands" role="group" aria-label="Bands of latitude">
+    for at in Latitude.all key at.name { <BandButton at={at}/> }
+  </div>
+}
+
+view BandButton(at: Latitude) {
+  live temperature = session.current.estate.band(at).temperature
+  live status =
+    words.status(@temperature, session.outlooks[Int(at)], session.holds_unaided[Int(at)])
+
+  <button
+    id="band-{at.name}"
+    class="plain band is-{farming.condition(@temperature).name}"
+    aria-pressed={session.selected == at}
+    on.click={session.select(at)}
+  >
+    <span class="name">{at.label}</span>
+    <span class="degrees">{words.degrees(@temperature)}</span>
+    <span class="outlook" class.alarm={@status.is_warning}>{@status.text}</span>
+    <span class="holdings">
+      for item in Item.all key item.name {
+        count = session.current.estate.count(item, at)
+        if count > 0 {
+          <span><ItemIcon item={item}/>"{count}"<span class="sr-only">" {item.name}"</span></span>
+        }
+      }
+    </span>
+  </button>
+}
+
+pub view ItemIcon(item: Item) {
+  match item {
+    :dust => <Icon name={icons.grip}/>
+    :mirror => <Icon name={icons.satellite}/>
+    :greenhouse => <Icon name={icons.warehouse}/>
+    :farm => <Icon name={icons.wheat}/>
+  }
+}

@@ -1,0 +1,26 @@
+// The game that's being played, and what the views work out from it.
+import storage
+import ./campaign { Campaign }
+import ./forecast
+import ./game { Order }
+import ./worlds { Latitude }
+
+live saved = storage.slot("cold-planet.campaign", Campaign {})
+
+pub live current = @saved.value.game()
+pub live is_over = @current.outcome() is not none
+pub live can_undo = not @saved.value.orders.is_empty()
+
+pub var selected = Latitude.equator
+
+pub live future = forecast.as_it_stands(@current.estate.bands, forecast.horizon)
+pub live outlooks = Latitude.all.map(at => forecast.outlook(forecast.track(@future, Int(at))))
+pub live holds_unaided = forecast.holds_unaided(@current.estate.bands)
+
+pub fn select(at: Latitude) { @selected = at }
+
+pub fn give(order: Order) { _ = @saved.change(it => it.give(order)) }
+
+pub fn undo() { @saved.change(it => it.undo()) }
+
+pub fn rewind(years: Size) { @saved.change(it => it.rewind(years)) }

@@ -1,0 +1,38 @@
+// How numbers and forecasts are put into words.
+import ./climate
+import ./farming
+import ./forecast { Outlook }
+
+// This rounds down, so that a band never reads 0.0° before it has thawed, or 22.0° before it
+// floods.
+pub fn degrees(temperature: Int) -> Text { "{tenths(temperature.floor_div(10))}°" }
+
+fn tenths(count: Int) -> Text {
+  sign = if count < 0 { "−" } else { "" }
+  "{sign}{count.abs() / 10}.{count.abs() % 10}"
+}
+
+pub fn in_years(years: Int) -> Text {
+  if years == 1 { "this year" } else { "in {years} years" }
+}
+
+// A few words on a band, and whether they're a warning.
+pub data Status { text: Text, is_warning: Bool = false }
+
+// Says the next thing that will happen to a band, or else how it stands.
+pub fn status(temperature: climate.Temperature, outlook: Outlook, holds_unaided: Bool) -> Status {
+  match farming.condition(temperature) {
+    :flooded if outlook.drains is some(years) => warning("Drains {in_years(years)}")
+    :flooded => warning("Flooded")
+    :thawed if outlook.floods is some(years) => warning("Floods {in_years(years)}")
+    :thawed if outlook.refreezes is some(years) => warning("Refreezes {in_years(years)}")
+    :thawed => Status { text: if holds_unaided { "Holds unaided" } else { "Needs its aid" } }
+    :frozen | :melting if outlook.thaws is some(years) => Status { text: "Thaws {in_years(years)}" }
+    :melting => Status { text: "Patchy ice" }
+    :frozen => Status { text: "Frozen" }
+  }
+}
+
+fn warning(text: Str) -> Status { Status { text, is_warning: true } }
+
+expect [-3121, -1, 0, 9, 2199].map(t => degrees(t)) == ["−31.3°", "−0.1°", "0.0°", "0.0°", "21.9°"]
