@@ -16,7 +16,14 @@
   --melting: #6fd6e8;
   --thawed: #8fdc84;
   --flooded: #ff8d7a;
-  background: var(--space);
+}
+
+/* The look's own parts take their colors from these. */
+:root, .dark {
+  --background: var(--space);
+  --card: var(--panel);
+  --popover: var(--panel);
+  --border: var(--line);
 }
 
 body { background: var(--space); color: var(--text); font-variant-numeric: tabular-nums }

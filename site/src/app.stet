@@ -1,12 +1,12 @@
 import icons { Icon }
-import ./band_list { BandList }
+import ./globe { Globe }
 import ./game
 import ./session
 
 view Page() {
   <main class="game dark">
     <TopBar/>
-    <BandList/>
+    <section class="planet" aria-label="The planet"><Globe/></section>
     <button class="primary" disabled={session.is_over} on.click={session.give(:end_year)}>
       "End year"
     </button>

@@ -26,4 +26,4 @@
 .alarm { color: var(--flooded); font-weight: 600 }
 .holdings { display: flex; justify-content: end; gap: 5px; color: var(--faint); font-size: 0.72rem }
 .holdings > span { display: flex; align-items: center; gap: 1px }
-.holdings svg { width: 11px; height: 11px }
+.holdings :global(svg) { width: 11px; height: 11px }

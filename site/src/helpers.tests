@@ -1,6 +1,9 @@
 // Plans for tests to play. A plan has a line for each year. In it, "+2m4" adds two mirrors to band
 // 4, which is the equator, and "-1g3" removes a greenhouse from band 3. Dust is "d", a farm is "f",
 // "w6" wakes six sleepers, and "." does nothing.
+import json
+import test_tabs { BrowserTab }
+import ./campaign { Campaign }
 import ./estate { Item }
 import ./game { Order }
 import ./worlds { Latitude, World }
@@ -24,6 +27,25 @@ fn orders_in_word(word: Str) -> List<Order> {
     Int(word[1] - '0'),
     if word[0] == '+' { Order.add(item, at) } else { Order.remove(item, at) },
   )
+}
+
+// Opens the page on a saved game. The globe is held still, which saves drawing it.
+pub fn open_game(world: World = :hibernia, plan: Str = "") -> BrowserTab {
+  tab = test_tabs.open_blank_tab()
+  tab.set_reduced_motion(true)
+  tab.set_frame_rate(10)
+  tab.visit("/")
+  tab.store(:local, "cold-planet.campaign", json.encode(Campaign {
+    world,
+    orders: orders_in(plan),
+  }))
+
+  tab.reload()
+  tab
+}
+
+pub fn first_years(world: World, years: Size) -> Text {
+  winning_plan(world).lines()[..years].join("\n")
 }
 
 pub fn winning_plan(world: World) -> Str {

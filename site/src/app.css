@@ -1,0 +1,16 @@
+.game {
+  display: grid;
+  grid-template: "top top" auto "planet band" minmax(0, 1fr) "vault vault" auto / minmax(0, 1fr) clamp(400px, 35vw, 560px);
+  gap: 10px 18px;
+  height: 100dvh;
+  min-height: 700px;
+  max-width: 1900px;
+  margin-inline: auto;
+  padding: 10px 18px 14px;
+}
+
+.top { grid-area: top; display: flex; align-items: center; gap: 12px 28px }
+.top h1 { font-size: 1.45rem; font-weight: 500; line-height: 1.15 }
+.top hgroup p { margin: 0; color: var(--sun); font-size: 0.9rem }
+.tools { display: flex; margin-left: auto }
+.planet { grid-area: planet; display: grid; grid-template-rows: minmax(0, 1fr) auto }

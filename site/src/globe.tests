@@ -1,0 +1,46 @@
+import test_tabs { BrowserTab, css, wait }
+import ./helpers { first_years, open_game }
+
+with test_tabs
+
+// The average red, green and blue along the sunlit half of a band's stripe.
+fn color_of(tab: BrowserTab, at: Latitude) -> (Int, Int, Int) {
+  wait(300ms)
+  scale = tab.bounding_box(css("#globe")).width / scene_width
+  y = (F64(Int(at)) + 0.5) * stripe_height - radius
+  colors = List.filled_by(10, step => {
+    x = center_x - sphere.half_width(y) * F64(step) / 14.0
+    tab.color_at(css("#globe"), x * scale, (center_y + y) * scale)
+  })
+
+  (
+    colors.sum(it => Int(it.r)) / 10,
+    colors.sum(it => Int(it.g)) / 10,
+    colors.sum(it => Int(it.b)) / 10,
+  )
+}
+
+test "the globe shows ice, dust and open ground in the bands that have them" {
+  set_time_limit(120s)
+
+  // By now the equator has thawed, and the South Tropic is under dust.
+  tab = open_game(plan: first_years(:hibernia, 7))
+  expect color_of(tab, :north_tropic).2 > 200
+  expect color_of(tab, :south_plains).2 > 200
+  expect color_of(tab, :equator).0 < 140 and color_of(tab, :equator).2 < 140
+
+  (red, green, blue) = color_of(tab, :south_tropic)
+  expect 90 < red < 170 and (red - green).abs() < 20 and (red - blue).abs() < 35
+}
+
+test "a click on the globe picks the band under it, and one on the sky does nothing" {
+  set_time_limit(120s)
+  tab = open_game()
+  scale = tab.bounding_box(css("#globe")).width / scene_width
+  for (x, y) in [(center_x, center_y + 2.0 * stripe_height), (10.0, 100.0)] {
+    tab.point_at(css("#globe"), x * scale, y * scale)
+    tab.pointer_down()
+    tab.pointer_up()
+    expect tab.texts(css(".band[aria-pressed=true] .name")) == ["South Plains"]
+  }
+}
