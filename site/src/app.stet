@@ -1,5 +1,6 @@
 import icons { Icon }
 import ./globe { Globe }
+import ./band_panel { BandPanel }
 import ./game
 import ./session
 
@@ -7,6 +8,7 @@ view Page() {
   <main class="game dark">
     <TopBar/>
     <section class="planet" aria-label="The planet"><Globe/></section>
+    <BandPanel at={session.selected}/>
     <button class="primary" disabled={session.is_over} on.click={session.give(:end_year)}>
       "End year"
     </button>

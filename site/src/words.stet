@@ -1,5 +1,6 @@
 // How numbers and forecasts are put into words.
 import ./climate
+import ./estate { Obstacle }
 import ./farming
 import ./forecast { Outlook }
 
@@ -10,6 +11,33 @@ pub fn degrees(temperature: Int) -> Text { "{tenths(temperature.floor_div(10))}�
 fn tenths(count: Int) -> Text {
   sign = if count < 0 { "−" } else { "" }
   "{sign}{count.abs() / 10}.{count.abs() % 10}"
+}
+
+// Heat in whole watts, with its sign.
+pub fn signed_watts(watts: Int) -> Text {
+  if watts == 0 { "0" } else if watts > 0 { "+{watts}" } else { "−{-watts}" }
+}
+
+// How far a temperature that's shown will move.
+pub fn change(from: Int, to: Int) -> Text {
+  step = to.floor_div(10) - from.floor_div(10)
+  if step == 0 {
+    "steady"
+  } else if step > 0 {
+    "up {tenths(step)}°"
+  } else {
+    "down {tenths(-step)}°"
+  }
+}
+
+pub fn obstacle(reason: Obstacle) -> Text {
+  match reason {
+    :no_room => "No room for more"
+    :no_farmland => "No farmland here"
+    :too_cold => "Needs thawed ground"
+    :under_water => "Under water"
+    :too_dear(short_by) => "{short_by.with_noun("credit", "credits")} short"
+  }
 }
 
 pub fn in_years(years: Int) -> Text {

@@ -1,0 +1,48 @@
+import test_tabs { css }
+import ./helpers { first_years, open_game }
+
+with test_tabs
+
+test "dust and mirrors show in the band's heat balance" {
+  set_time_limit(120s)
+  tab = open_game()
+  expect tab.texts(css(".balance dd")) == ["+133 W", "−131 W", "−1 W", "65%"]
+  expect tab.texts(css("#reading")) == ["−31.2° steady this year"]
+
+  // 410 watts of light fall on ice that now keeps 43% of them.
+  tab.click("Launch for 40")
+  tab.click("Spread for 6")
+  tab.click("Spread for 6")
+  tab.click("Build for 24")
+  expect tab.texts(css(".balance dd")) == ["+176 W", "−121 W", "−1 W", "57%"]
+  expect tab.texts(css("#reading")) == ["−31.2° up 5.3° this year"]
+  expect tab.texts(css(".offer .count")) == ["2/5", "1/6", "1/4", "0/4"]
+  expect tab.is_disabled("1 credit short") and tab.is_disabled("Needs thawed ground")
+
+  tab.click("End year")
+  expect tab.texts(css("#band-equator .degrees")) == ["−25.9°"]
+  expect tab.texts(css("#dust .count")) == ["1/5"]
+}
+
+test "a mirror is moved to another band, and a greenhouse is sold" {
+  set_time_limit(120s)
+  tab = open_game(plan: "+1m4 +1g4")
+  tab.click("Park")
+  tab.click("Sell +12")
+  expect tab.is_disabled("Park") and tab.is_disabled("Sell +12")
+  tab.click(css("#band-north_cap"))
+  tab.click("Aim 1 of 1 parked")
+  expect tab.texts(css("#band-north_cap .holdings")) == ["1 mirror"]
+  expect tab.texts(css("#band-equator .holdings")) == [""]
+  expect tab.is_visible("Launch for 45") and tab.is_disabled("No farmland here")
+}
+
+test "a thawed band takes farms until its plots run out" {
+  set_time_limit(120s)
+  tab = open_game(plan: first_years(:hibernia, 6))
+  expect tab.is_visible("Each will grow 10 rations this year.")
+  expect tab.is_visible("Does nothing here, with no ice left to darken.")
+  tab.click("Sow for 30")
+  expect tab.texts(css("#farm .count")) == ["4/4"]
+  expect tab.is_disabled("No room for more")
+}
