@@ -3,15 +3,14 @@ import ./globe { Globe }
 import ./band_panel { BandPanel }
 import ./game
 import ./session
+import ./vault { Vault }
 
 view Page() {
   <main class="game dark">
     <TopBar/>
     <section class="planet" aria-label="The planet"><Globe/></section>
     <BandPanel at={session.selected}/>
-    <button class="primary" disabled={session.is_over} on.click={session.give(:end_year)}>
-      "End year"
-    </button>
+    <Vault/>
   </main>
 }
 

@@ -16,6 +16,7 @@ pub var selected = Latitude.equator
 pub live future = forecast.as_it_stands(@current.estate.bands, forecast.horizon)
 pub live outlooks = Latitude.all.map(at => forecast.outlook(forecast.track(@future, Int(at))))
 pub live holds_unaided = forecast.holds_unaided(@current.estate.bands)
+pub live next_harvest = forecast.next_harvest(@current.estate)
 
 pub fn select(at: Latitude) { @selected = at }
 

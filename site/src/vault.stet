@@ -1,0 +1,106 @@
+// The bar along the bottom: who's awake, what they have to eat, and the button that ends the year.
+import icons { Icon }
+import ./forecast
+import ./game
+import ./session
+
+live colony = session.current.colony
+
+pub view Vault() {
+  <footer class="vault">
+    <Census/>
+    <Stores/>
+    // A number that was chosen for one year isn't carried into the next, or into a second waking.
+    <Waking key="{session.current.year()} {@colony.awake} {@colony.original}"/>
+    <button
+      id="end-year"
+      class="primary"
+      disabled={session.is_over}
+      on.click={session.give(:end_year)}
+    >
+      "End year"
+      <Icon name={icons.arrow_right}/>
+    </button>
+  </footer>
+}
+
+view Census() {
+  <div class="census">
+    <p id="census">
+      <strong class="awake">"{@colony.awake}"</strong>
+      " awake + "
+      <strong>"{@colony.asleep}"</strong>
+      " asleep = {@colony.original}"
+    </p>
+    <div class="pods" aria-hidden="true">
+      for pod in 0..@colony.original { <i class.open={pod < @colony.awake}></i> }
+    </div>
+  </div>
+}
+
+view Stores() {
+  live lasts = forecast.years_of_food(@colony, session.current.estate)
+
+  <dl class="stores">
+    <div id="credits">
+      <dt>"Credits"</dt>
+      <dd>{session.current.estate.credits.with_commas()}</dd>
+      <dd class="note">
+        if @lasts == 0 { "No pay this year" } else { "+{game.wage * @colony.awake} a year" }
+      </dd>
+    </div>
+    <div id="food">
+      <dt>"Rations"</dt>
+      <dd>{@colony.food.with_commas()}</dd>
+      <dd class="note" class.alarm={@lasts is some(0..=2)}>{supply(@lasts)}</dd>
+    </div>
+    <div id="harvest">
+      <dt>"Next harvest"</dt>
+      <dd>"{session.next_harvest}"</dd>
+      <dd class="note">"{@colony.awake} to feed"</dd>
+    </div>
+  </dl>
+}
+
+fn supply(years: Int?) -> Text {
+  match years {
+    none => "Last over {forecast.horizon} years"
+    some(0) => "Short this year"
+    some(count) => "Last {count.with_noun("year", "years")}"
+  }
+}
+
+view Waking() {
+  var chosen: Int? = none
+
+  // Until the slider is moved, it offers as many as the next harvest has food to spare for.
+  live most = if session.is_over { 0 } else { @colony.wakeable() }
+  live count = min(@chosen else max(session.next_harvest - @colony.awake, 1), @most)
+  live lasts = forecast.years_of_food(@colony, session.current.estate, woken: @count)
+
+  <div class="waking">
+    <input
+      type="range"
+      aria-label="Sleepers to wake"
+      min={min(1, @most)}
+      max={@most}
+      value={@count}
+      disabled={@most == 0}
+      on.input={@chosen = value}
+    />
+    <button id="wake" class="small" disabled={@count == 0} on.click={session.give(:wake(@count))}>
+      if @count == 0 { "Wake" } else { "Wake {@count}" }
+    </button>
+    <p id="wake-note" class="note" class.alarm={@count > 0 and @lasts is some(0..=2)}>
+      if @colony.asleep == 0 {
+        "The vault is empty."
+      } else if session.is_over {
+        "The vault is shut."
+      } else if @count == 0 {
+        "Waking one more takes {@colony.awake + 1} rations in store."
+      } else {
+        "+{game.wage * @count} credits a year. Rations then {supply(@lasts).lower_ascii()}."
+      }
+    </p>
+  </div>
+}
