@@ -1,4 +1,5 @@
 import icons { Icon }
+import widgets/tooltips
 import ./globe { Globe }
 import ./band_panel { BandPanel }
 import ./game
@@ -11,6 +12,7 @@ view Page() {
     <section class="planet" aria-label="The planet"><Globe/></section>
     <BandPanel at={session.selected}/>
     <Vault/>
+    <tooltips.Tooltips/>
   </main>
 }
 

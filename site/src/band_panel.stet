@@ -1,4 +1,5 @@
 // The chosen band: where its heat goes, and what can be bought for it.
+import ./chart { Chart }
 import ./climate { watt }
 import ./farming
 import ./session
@@ -19,6 +20,7 @@ pub view BandPanel(at: Latitude) {
         " {words.change(@temperature, @next_temperature)} this year"
       </p>
     </header>
+    <Chart/>
     <HeatBalance at={at}/>
     <Shop at={at}/>
   </section>

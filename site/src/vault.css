@@ -21,7 +21,7 @@
 
 .stores { display: flex; gap: 10px; line-height: 1.2 }
 .stores > div { min-width: 84px }
-#food { min-width: 116px }
+#food { min-width: 142px }
 dt { color: var(--faint); font-size: 0.74rem; font-weight: 400 }
 dd { font-size: 1.45rem; font-weight: 600 }
 .note { color: var(--faint); font-size: 0.78rem; font-weight: 400 }
@@ -30,5 +30,5 @@ dd { font-size: 1.45rem; font-weight: 600 }
 .waking { display: grid; grid-template-columns: 1fr 92px; align-items: center; gap: 4px 10px }
 .waking input { width: 100%; min-width: 0 }
 .waking p { grid-column: 1 / -1 }
-#wake { border-color: #3a4a70; background: #18233b; white-space: nowrap }
+#wake { border: 1px solid #3a4a70; background: #18233b; white-space: nowrap }
 #end-year { height: 52px; padding-inline: 22px; font-size: 1.05rem; font-weight: 600 }

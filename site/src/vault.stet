@@ -64,9 +64,9 @@ view Stores() {
 
 fn supply(years: Int?) -> Text {
   match years {
-    none => "Last over {forecast.horizon} years"
+    none => "Enough for {forecast.horizon}+ years"
     some(0) => "Short this year"
-    some(count) => "Last {count.with_noun("year", "years")}"
+    some(count) => "Enough for {count.with_noun("year", "years")}"
   }
 }
 
@@ -99,7 +99,7 @@ view Waking() {
       } else if @count == 0 {
         "Waking one more takes {@colony.awake + 1} rations in store."
       } else {
-        "+{game.wage * @count} credits a year. Rations then {supply(@lasts).lower_ascii()}."
+        "+{game.wage * @count} credits a year. Food is then {supply(@lasts).lower_ascii()}."
       }
     </p>
   </div>

@@ -10,11 +10,11 @@ test "waking people raises the pay and shortens the food, as the note says it wi
   tab = open_game()
   expect census(tab) == "12 awake + 288 asleep = 300"
   expect tab.texts(css(".stores dd"))
-    == ["120", "+24 a year", "120", "Last 10 years", "0", "12 to feed"]
+    == ["120", "+24 a year", "120", "Enough for 10 years", "0", "12 to feed"]
   expect tab.attribute("Sleepers to wake", "max") == "108"
 
   tab.type("Sleepers to wake", "28")
-  expect tab.is_visible("+56 credits a year. Rations then last 3 years.")
+  expect tab.is_visible("+56 credits a year. Food is then enough for 3 years.")
   tab.click("Wake 28")
   expect census(tab) == "40 awake + 260 asleep = 300"
   expect (tab.count(css(".pods i")), tab.count(css(".pods .open"))) == (300, 40)
@@ -23,7 +23,7 @@ test "waking people raises the pay and shortens the food, as the note says it wi
   expect tab.is_visible("Wake 1")
   tab.click("End year")
   expect tab.texts(css(".stores dd"))
-    == ["200", "+80 a year", "80", "Last 2 years", "0", "40 to feed"]
+    == ["200", "+80 a year", "80", "Enough for 2 years", "0", "40 to feed"]
 }
 
 test "nobody is woken without food, and the unfed go back to sleep" {
@@ -44,5 +44,5 @@ test "the slider starts at as many as the harvest can feed" {
   tab = open_game(plan: first_years(:hibernia, 7))
   expect tab.texts(css("#harvest dd")) == ["40", "30 to feed"]
   expect tab.is_visible("Wake 10") and tab.value("Sleepers to wake") == "10"
-  expect tab.is_visible("+20 credits a year. Rations then last over 10 years.")
+  expect tab.is_visible("+20 credits a year. Food is then enough for 10+ years.")
 }

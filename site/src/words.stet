@@ -8,6 +8,8 @@ import ./forecast { Outlook }
 // floods.
 pub fn degrees(temperature: Int) -> Text { "{tenths(temperature.floor_div(10))}°" }
 
+pub fn whole_degrees(temperature: Int) -> Text { degrees(temperature).replace(".0", "") }
+
 fn tenths(count: Int) -> Text {
   sign = if count < 0 { "−" } else { "" }
   "{sign}{count.abs() / 10}.{count.abs() % 10}"

@@ -1,0 +1,71 @@
+import test_tabs { BrowserTab, css, wait }
+import ./helpers { first_years, open_game }
+
+with test_tabs
+
+// The chart's color at a year and a temperature, on a scale that the test gives.
+fn color_at(
+  tab: BrowserTab,
+  years: (Int, Int),
+  scale: (Int, Int),
+  year: Int,
+  degrees: F64,
+) -> (Int, Int, Int) {
+  wait(300ms)
+  box = tab.bounding_box(css("#chart"))
+  x = 34.0 + (box.width - 42.0) * F64(year - years.0) / F64(years.1 - years.0)
+  y = 8.0 + (box.height - 28.0) * (F64(scale.1) - degrees) / F64(scale.1 - scale.0)
+  color = tab.color_at(css("#chart"), x, y)
+  (Int(color.r), Int(color.g), Int(color.b))
+}
+
+const white = (255, 255, 255)
+const amber = (255, 196, 107)
+const red = (255, 141, 122)
+
+// The temperatures here come from a separate model of the README's formula.
+test "the chart draws a band's past, its forecast, and the year that it floods" {
+  set_time_limit(120s)
+  tab = open_game(plan: first_years(:hibernia, 13))
+  tab.click(css("#band-north_tropic"))
+  expect tab.attribute(css("#chart"), "aria-label")
+    == "Temperature chart. It's 8.2° now, and 41.7° in 10 years. It floods in 2 years."
+  expect color_at(tab, (6, 24), (-40, 50), 8, -28.24) == white
+  expect color_at(tab, (6, 24), (-40, 50), 14, 8.21) == white
+  expect color_at(tab, (6, 24), (-40, 50), 16, 28.96) == red
+  expect color_at(tab, (6, 24), (-40, 50), 21, 40.72) == amber
+
+  // Without its aid the band settles near 11 degrees, and the warnings go.
+  for _ in 0..4 { tab.click("Park") }
+  for _ in 0..3 { tab.click("Sell +12") }
+  expect color_at(tab, (6, 24), (-40, 30), 21, 11.01) == amber
+  expect tab.texts(css("#band-north_tropic .outlook")) == ["Holds unaided"]
+}
+
+test "taking the aid from a band that needs it brings a warning, which comes true" {
+  set_time_limit(120s)
+  tab = open_game(plan: first_years(:hibernia, 18))
+  tab.click(css("#band-south_barrens"))
+  expect tab.is_visible("Can't hold unaided")
+  for _ in 0..6 { tab.click("Park") }
+  expect tab.texts(css("#band-south_barrens .outlook")) == ["Needs its aid"]
+  for _ in 0..4 { tab.click("Sell +12") }
+  expect tab.texts(css("#band-south_barrens .outlook")) == ["Refreezes in 3 years"]
+  expect color_at(tab, (11, 29), (-50, 30), 22, -1.27) == red
+
+  tab.click("End year")
+  tab.click("End year")
+  expect tab.texts(css("#band-south_barrens .outlook")) == ["Refreezes this year"]
+  tab.click("End year")
+  expect tab.texts(css("#band-south_barrens .outlook")) == ["Patchy ice"]
+}
+
+test "the legend lists only the forecasts that differ" {
+  set_time_limit(120s)
+  tab = open_game()
+  expect tab.texts(css("figcaption span")) == ["As it stands", "Tipping point −2.6°"]
+  tab.click("Launch for 40")
+  expect tab.texts(css("figcaption span"))[..2] == ["As it stands", "No aid"]
+  tab.click("Spread for 6")
+  expect tab.texts(css("figcaption span"))[..3] == ["As it stands", "Dust kept up", "No aid"]
+}
