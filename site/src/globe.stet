@@ -4,9 +4,10 @@ import ./band_list { BandList }
 import ./estate { Estate }
 import ./session
 import ./sky
-import ./sphere { Sphere, center_x, center_y, radius, scene_height, scene_width }
+import ./sphere { Sphere, center_x, center_y, radius, scene_height, scene_width, stripe_height }
 import ./surface
 import ./terrain
+import ./works
 import ./worlds { Latitude, band_count }
 
 const seconds_a_turn = 150.0
@@ -15,14 +16,18 @@ const fade_seconds = 0.9
 // The globe turns so slowly that 30 frames a second are plenty.
 const least_frame_ms = 30.0
 
-const stripe_height = 2.0 * radius / F64(band_count)
-
 // All that the picture depends on.
-data Subject { estate: Estate, selected: Latitude }
+data Subject { estate: Estate, awake: Size, selected: Latitude }
 
 live world = session.current.estate.world
 live land = terrain.survey(@world)
-live subject = Subject { estate: session.current.estate, selected: session.selected }
+live sites = works.find_sites(@land)
+
+live subject = Subject {
+  estate: session.current.estate,
+  awake: session.current.colony.awake,
+  selected: session.selected,
+}
 
 pub view Globe() {
   <div class="stage">
@@ -102,7 +107,10 @@ fn draw_scene(pen: CanvasRenderingContext2D, globe: Sphere, spin: F64) {
   pen.clear_rect(0, 0, scene_width, scene_height)
   sky.draw_backdrop(pen)
   globe.draw(pen, spin)
+  works.draw_domes(pen, @subject.estate, @sites, spin)
   sky.draw_night(pen)
+  works.draw_towns(pen, @subject.estate, @subject.awake, @sites, spin)
+  works.draw_mirrors(pen, @subject.estate)
   draw_band_edges(pen)
 }
 

@@ -7,7 +7,7 @@ with test_tabs
 fn color_of(tab: BrowserTab, at: Latitude) -> (Int, Int, Int) {
   wait(300ms)
   scale = tab.bounding_box(css("#globe")).width / scene_width
-  y = (F64(Int(at)) + 0.5) * stripe_height - radius
+  y = sphere.band_middle(Int(at))
   colors = List.filled_by(10, step => {
     x = center_x - sphere.half_width(y) * F64(step) / 14.0
     tab.color_at(css("#globe"), x * scale, (center_y + y) * scale)
@@ -43,4 +43,25 @@ test "a click on the globe picks the band under it, and one on the sky does noth
     tab.pointer_up()
     expect tab.texts(css(".band[aria-pressed=true] .name")) == ["South Plains"]
   }
+}
+
+fn has_beam(tab: BrowserTab, at: Latitude) -> Bool {
+  wait(300ms)
+  scale = tab.bounding_box(css("#globe")).width / scene_width
+  y = sphere.band_middle(Int(at))
+  color = tab.color_at(
+    css("#globe"),
+    (center_x - sphere.half_width(y) - 32.0) * scale,
+    (center_y + y) * scale,
+  )
+  color.a > 20 and color.r > color.b
+}
+
+test "a mirror's beam falls on its own band, until it's parked" {
+  set_time_limit(120s)
+  tab = open_game(plan: "+1m4 +1m6")
+  expect has_beam(tab, :equator) and has_beam(tab, :south_plains)
+  expect not has_beam(tab, :north_plains) and not has_beam(tab, :south_tropic)
+  tab.click("Park")
+  expect not has_beam(tab, :equator)
 }

@@ -3,6 +3,7 @@
 import browser
 import math { tau }
 import ./terrain { band_height, map_height, map_width }
+import ./worlds
 
 // The picture's own units. The canvas has twice as many pixels, and CSS fits it to the page.
 pub const scene_width = 600.0
@@ -10,6 +11,7 @@ pub const scene_height = 540.0
 pub const radius = 243.0
 pub const center_x = 345.0
 pub const center_y = scene_height / 2.0
+pub const stripe_height = 2.0 * radius / F64(worlds.band_count)
 
 const drum_width = 960
 const drum_strip = 12
@@ -86,6 +88,9 @@ fn map_column(drum_column: Int) -> F64 {
   longitude = (2.0 * F64(drum_column) / F64(drum_width) - 1.0).asin()
   (longitude / tau + 0.25) * F64(map_width)
 }
+
+// How far below the globe's center a band's middle is.
+pub fn band_middle(band: Size) -> F64 { (F64(band) + 0.5) * stripe_height - radius }
 
 // Half the globe's width, at `y` above or below its center.
 pub fn half_width(y: F64) -> F64 { max(radius * radius - y * y, 0.0).sqrt() }
