@@ -3,13 +3,17 @@ import widgets/tooltips
 import ./globe { Globe }
 import ./band_panel { BandPanel }
 import ./game
+import ./guidance { Advisor, Goals }
 import ./session
 import ./vault { Vault }
 
 view Page() {
   <main class="game dark">
     <TopBar/>
-    <section class="planet" aria-label="The planet"><Globe/></section>
+    <section class="planet" aria-label="The planet">
+      <Globe/>
+      <Advisor/>
+    </section>
     <BandPanel at={session.selected}/>
     <Vault/>
     <tooltips.Tooltips/>
@@ -24,6 +28,7 @@ view TopBar() {
         "{session.current.estate.world.label} · Year {min(session.current.year(), game.last_year)} of {game.last_year}"
       </p>
     </hgroup>
+    <Goals/>
     <div class="tools">
       <Tool
         label="Undo"

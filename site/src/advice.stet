@@ -1,0 +1,145 @@
+// The one thing that most needs the player's attention.
+import ./climate { Aid }
+import ./farming
+import ./forecast { Outlook }
+import ./game { Game }
+import ./words
+import ./worlds { Latitude }
+
+// Trouble that's further off than this is left to the list of bands.
+const years_of_notice = 3
+
+// `about` is the band that it concerns, if any.
+pub data Advice { text: Text, about: Latitude? = none, is_urgent: Bool = false }
+
+pub fn advise(played: Game, outlooks: [Outlook]) -> Advice {
+  if band_in_danger(played, outlooks) is some(advice) { return advice }
+  unfed = played.colony.awake - played.colony.food
+  if unfed > 0 {
+    text = "There's no food for {unfed} of the workers. They'll go back to sleep, and nobody will earn this year."
+    return Advice { text, is_urgent: true }
+  }
+
+  has_thawed = played.estate.bands.any(band => band.temperature >= climate.thaw_point)
+  if has_thawed { on_growing(played) } else { on_the_first_thaw(played, outlooks) }
+}
+
+// Of the bands that are about to be lost, the one that has least time.
+fn band_in_danger(played: Game, outlooks: [Outlook]) -> Advice? {
+  for years in 1..=years_of_notice {
+    for at in Latitude.all {
+      if farming.condition(played.estate.band(at).temperature) != :thawed { continue }
+      (outlook, when) = (outlooks[Int(at)], words.in_years(years))
+      if outlook.floods == years {
+        return urgent("The {at.label} will flood {when}. {way_to_cool(played, at)}", at)
+      }
+
+      if outlook.refreezes == years {
+        return urgent(
+          "The {at.label} will freeze again {when}. Give it mirrors or greenhouses.",
+          at,
+        )
+      }
+    }
+  }
+
+  at = try Latitude.all.first_where(
+    at => played.estate.count(:farm, at) > 0
+      and outlooks[Int(at)].drains != 1
+      and farming.condition(played.estate.band(at).temperature) == :flooded
+  )
+  urgent("The {at.label} is under water, and loses a farm each year. {way_to_cool(played, at)}", at)
+}
+
+fn urgent(text: Str, about: Latitude) -> Advice { Advice { text, about, is_urgent: true } }
+
+fn way_to_cool(played: Game, at: Latitude) -> Str {
+  if played.estate.count(:mirror, at) > 0 { return "Park its mirrors." }
+  if played.estate.count(:greenhouse, at) > 0 { return "Sell its greenhouses." }
+  "Its neighbors are warming it, so take their aid away or farm elsewhere."
+}
+
+fn on_the_first_thaw(played: Game, outlooks: [Outlook]) -> Advice {
+  estate = played.estate
+  if Latitude.all.first_where(at => outlooks[Int(at)].thaws is some(1..=2)) is some(at) {
+    return Advice {
+      text: "The {at.label} is about to thaw. Save some credits for farms.",
+      about: at,
+    }
+  }
+
+  match Latitude.all.filter(at => estate.band(at).aid != Aid {}) {
+    [] => {
+      farmland = Latitude.all.filter(at => estate.limit(:farm, at) > 0)
+      at = farmland.max_by(at => (at.sunlight, estate.limit(:farm, at)))
+        else panic("every world has farmland")
+      text = "Ice reflects most of the light. Put all you have on one band: try five loads of dust and two mirrors on the {at.label}."
+      Advice { text, about: at }
+    }
+    [at] if estate.obstacle(:dust, at) is none => Advice {
+      text: "Keep the dust on the {at.label} at five loads, since one is buried each year.",
+      about: at,
+    }
+    [at] => Advice {
+      text: "Add what warmth you can afford to the {at.label}, and end the year. Once it passes the tipping point, the melt feeds itself.",
+      about: at,
+    }
+    else => Advice {
+      text: "Warmth that's spread thin leaks away. Put it all on one band until that thaws.",
+    }
+  }
+}
+
+fn on_growing(played: Game) -> Advice {
+  (estate, colony) = (played.estate, played.colony)
+  harvest = forecast.next_harvest(estate)
+  if harvest >= colony.original and colony.asleep == 0 {
+    left = game.harvests_to_win - played.full_harvests
+    return Advice {
+      text: "Everyone is awake. Keep the farms safe for {left.with_noun("more harvest", "more harvests")}.",
+    }
+  }
+
+  if harvest < colony.original
+      and Latitude.all.first_where(at => estate.obstacle(:farm, at) is none) is some(at) {
+    return Advice { text: "The {at.label} has open ground. Sow farms there.", about: at }
+  }
+
+  spare = min(harvest - colony.awake, colony.wakeable())
+  if spare > 0 {
+    return Advice {
+      text: "The farms can feed {spare} more. Wake them, and they'll earn their keep.",
+    }
+  }
+
+  if harvest >= colony.original {
+    return Advice {
+      text: "The farms can feed everyone. End the year, and store the harvest to wake more.",
+    }
+  }
+
+  if Latitude.all.first_where(at => estate.obstacle(:farm, at) is some(:too_dear(_))) is some(at) {
+    return Advice {
+      text: "The {at.label} has room for more farms, once you can pay for them.",
+      about: at,
+    }
+  }
+
+  Advice {
+    text: "The farms grow {harvest} of the {colony.original} rations that you need. Move your mirrors to thaw another band, or warm a cool one to 12° for a full crop.",
+  }
+}
+
+pub data Goal { text: Text, is_met: Bool }
+
+pub fn goals(played: Game, holds_unaided: [Bool]) -> List<Goal> {
+  [
+    Goal { text: "A band holds unaided", is_met: holds_unaided.has(true) },
+    Goal { text: "First harvest", is_met: played.past.any(year => year.harvest > 0) },
+    Goal { text: "Everyone awake", is_met: played.colony.asleep == 0 },
+    Goal {
+      text: "Harvests that feed all: {played.full_harvests}/{game.harvests_to_win}",
+      is_met: played.full_harvests >= game.harvests_to_win,
+    },
+  ]
+}

@@ -1,0 +1,55 @@
+import ./helpers { first_years, orders_in }
+import ./worlds { World }
+
+// The advice after a plan's last line, before that year is ended.
+fn advice_after(plan: Str, world: World = :hibernia) -> Advice {
+  orders = orders_in(plan)
+  played = game.replay(world, orders[..orders.size - 1])
+  future = forecast.as_it_stands(played.estate.bands, forecast.horizon)
+  advise(played, Latitude.all.map(at => forecast.outlook(forecast.track(future, Int(at)))))
+}
+
+fn advice_in_year(year: Size, orders: Str = ".") -> Text {
+  advice_after(first_years(:hibernia, year - 1) + "\n" + orders).text
+}
+
+test "the first advice points at the sunniest band that has farmland" {
+  expect advice_after(".").about == some(:equator)
+  expect advice_after(".", world: :thule).about == some(:north_tropic)
+}
+
+test "the advice follows the opening" {
+  expect advice_after("+1d3 +1d4").text.starts_with("Warmth that's spread thin")
+  expect advice_after("+4d4").text.starts_with("Keep the dust on the Equator")
+  expect advice_after("+5d4").text.starts_with("Add what warmth you can afford to the Equator")
+  expect advice_in_year(5).starts_with("The Equator is about to thaw.")
+}
+
+test "the advice follows the colony's growth" {
+  expect advice_in_year(6) == "The Equator will flood in 3 years. Park its mirrors."
+  expect advice_in_year(6, orders: "-2m4") == "The Equator has open ground. Sow farms there."
+  expect advice_in_year(6, orders: "-2m4 +3f4").starts_with("The farms can feed 12 more.")
+  expect advice_in_year(6, orders: "-2m4 +3f4 w12").contains("once you can pay")
+  expect advice_in_year(8, orders: "w10").starts_with("The farms grow 40 of the 300")
+}
+
+test "the nearest danger comes first" {
+  // The North Tropic floods in two years, and the Equator in four.
+  expect advice_in_year(14) == "The North Tropic will flood in 2 years. Park its mirrors."
+  expect advice_after("w58\n.").text.starts_with("There's no food for 20 of the workers.")
+  expect advice_in_year(6, orders: "+3f4\n.\n.\n.").starts_with("The Equator is under water")
+}
+
+// Keeps the dust up, and spends what's left on greenhouses, as the advice says to.
+test "the opening that's advised thaws a band on every world, with food to spare" {
+  world = each(World.all)
+  at = advice_after(".", world: world).about else panic("it names a band")
+  var played = game.replay(world, [:add(:mirror, at), :add(:mirror, at)])
+  while played.estate.band(at).temperature < 0 {
+    while played.apply(:add(:dust, at)) {}
+    while played.apply(:add(:greenhouse, at)) {}
+    expect played.apply(:end_year)
+  }
+
+  expect played.colony.food >= 3 * played.colony.awake
+}

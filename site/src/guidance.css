@@ -1,0 +1,20 @@
+.goals { display: flex; flex: 1; flex-wrap: wrap; justify-content: center; gap: 2px 18px; margin: 0; padding: 0; list-style: none }
+.goals li { display: flex; align-items: center; gap: 5px; margin: 0; color: var(--faint); font-size: 0.82rem }
+.goals .met { color: var(--thawed) }
+
+.advisor {
+  --tone: var(--sun);
+  display: flex;
+  align-items: center;
+  gap: 10px;
+  min-height: 3.7rem;
+  padding: 6px 14px;
+  border: 1px solid color-mix(in srgb, var(--tone) 35%, transparent);
+  border-radius: 14px;
+  background: color-mix(in srgb, var(--tone) 9%, var(--space));
+}
+
+.urgent { --tone: var(--flooded) }
+.advisor > :global(svg) { width: 20px; height: 20px; color: var(--tone) }
+.advisor p { flex: 1; font-size: 0.93rem; line-height: 1.3 }
+.advisor button { border: 1px solid var(--tone); background: none; color: var(--tone); white-space: nowrap }
