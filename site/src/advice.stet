@@ -13,6 +13,10 @@ const years_of_notice = 3
 pub data Advice { text: Text, about: Latitude? = none, is_urgent: Bool = false }
 
 pub fn advise(played: Game, outlooks: [Outlook]) -> Advice {
+  if played.outcome() is not none {
+    return Advice { text: "This game is over. Take some years back, or choose another world." }
+  }
+
   if band_in_danger(played, outlooks) is some(advice) { return advice }
   unfed = played.colony.awake - played.colony.food
   if unfed > 0 {

@@ -2,10 +2,28 @@ import icons { Icon }
 import widgets/tooltips
 import ./globe { Globe }
 import ./band_panel { BandPanel }
+import ./ending { Ending, WorldPicker }
 import ./game
 import ./guidance { Advisor, Goals }
 import ./session
 import ./vault { Vault }
+
+type Overlay = worlds
+
+var overlay: Overlay? = none
+var has_seen_ending = false
+
+// A game that's wound back and ends again gets its ending again.
+task forget_ending {
+  run while not session.is_over
+
+  @has_seen_ending = false
+}
+
+fn choose_world() {
+  @has_seen_ending = session.is_over
+  @overlay = :worlds
+}
 
 view Page() {
   <main class="game dark">
@@ -15,18 +33,28 @@ view Page() {
       <Advisor/>
     </section>
     <BandPanel at={session.selected}/>
-    <Vault/>
+    <Vault on.new_game={choose_world()}/>
+    <Dialogs/>
     <tooltips.Tooltips/>
   </main>
 }
 
+view Dialogs() {
+  match @overlay {
+    some(:worlds) => <WorldPicker on.close={@overlay = none}/>
+    none => if session.current.outcome() is some(outcome) and not @has_seen_ending {
+      <Ending outcome={outcome} on.close={@has_seen_ending = true} on.new_game={choose_world()}/>
+    }
+  }
+}
+
 view TopBar() {
+  live year = session.current.year() - (if session.is_over { 1 } else { 0 })
+
   <header class="top">
     <hgroup>
       <h1>"Waking the Cold Planet"</h1>
-      <p id="year">
-        "{session.current.estate.world.label} · Year {min(session.current.year(), game.last_year)} of {game.last_year}"
-      </p>
+      <p id="year">"{session.current.estate.world.label} · Year {@year} of {game.last_year}"</p>
     </hgroup>
     <Goals/>
     <div class="tools">
@@ -42,6 +70,7 @@ view TopBar() {
         disabled={session.current.year() == 1}
         on.click={session.rewind(1)}
       />
+      <Tool label="New game" icon={icons.orbit} on.click={choose_world()}/>
     </div>
   </header>
 }

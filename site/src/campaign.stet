@@ -1,9 +1,15 @@
-// A game as it's saved: the world, and every order that was given on it.
+// What's saved: the world, every order that was given on it, and the player's records.
 import json { Json }
 import ./game { Game, Order }
 import ./worlds { World }
 
-pub data Campaign { world: World = :hibernia, orders: List<Order> = [] }
+pub data Campaign {
+  world: World = :hibernia,
+  orders: List<Order> = [],
+  // The fewest years in which each world has been won.
+  fastest_wins: Map<World, Int> = Map(),
+}
+
 pub Campaign is Json
 
 pub fn Campaign.game(self) -> Game { game.replay(@world, @orders) }
@@ -13,8 +19,15 @@ pub fn Campaign.give(edit self, order: Order) -> Bool {
   var current = @game()
   if not current.apply(order) { return false }
   @orders.push(order)
+  if current.outcome() == some(:won) {
+    years = current.past.size
+    @fastest_wins[@world] = min(years, @fastest_wins.get(@world) else years)
+  }
+
   true
 }
+
+pub fn Campaign.start(edit self, world: World) { (@world, @orders) = (world, []) }
 
 pub fn Campaign.undo(edit self) { @orders.pop() }
 
@@ -28,12 +41,4 @@ pub fn Campaign.rewind(edit self, years: Size) {
   }
 
   @orders.truncate(kept)
-}
-
-test "rewinding goes to the start of an earlier year" {
-  var campaign = Campaign { orders: [:wake(1), :end_year, :wake(2), :end_year, :wake(3)] }
-  campaign.rewind(1)
-  expect campaign.orders == [:wake(1), :end_year]
-  campaign.rewind(5)
-  expect campaign.orders.is_empty()
 }

@@ -3,13 +3,14 @@ import storage
 import ./campaign { Campaign }
 import ./forecast
 import ./game { Order }
-import ./worlds { Latitude }
+import ./worlds { Latitude, World }
 
 live saved = storage.slot("cold-planet.campaign", Campaign {})
 
 pub live current = @saved.value.game()
 pub live is_over = @current.outcome() is not none
 pub live can_undo = not @saved.value.orders.is_empty()
+pub live fastest_wins = @saved.value.fastest_wins
 
 pub var selected = Latitude.equator
 
@@ -21,6 +22,11 @@ pub live next_harvest = forecast.next_harvest(@current.estate)
 pub fn select(at: Latitude) { @selected = at }
 
 pub fn give(order: Order) { _ = @saved.change(it => it.give(order)) }
+
+pub fn start(world: World) {
+  @saved.change(it => it.start(world))
+  @selected = :equator
+}
 
 pub fn undo() { @saved.change(it => it.undo()) }
 

@@ -31,4 +31,4 @@ dd { font-size: 1.45rem; font-weight: 600 }
 .waking input { width: 100%; min-width: 0 }
 .waking p { grid-column: 1 / -1 }
 #wake { border: 1px solid #3a4a70; background: #18233b; white-space: nowrap }
-#end-year { height: 52px; padding-inline: 22px; font-size: 1.05rem; font-weight: 600 }
+.onward { height: 52px; padding-inline: 22px; font-size: 1.05rem; font-weight: 600 }

@@ -6,21 +6,20 @@ import ./session
 
 live colony = session.current.colony
 
-pub view Vault() {
+pub view Vault(on.new_game) {
   <footer class="vault">
     <Census/>
     <Stores/>
     // A number that was chosen for one year isn't carried into the next, or into a second waking.
     <Waking key="{session.current.year()} {@colony.awake} {@colony.original}"/>
-    <button
-      id="end-year"
-      class="primary"
-      disabled={session.is_over}
-      on.click={session.give(:end_year)}
-    >
-      "End year"
-      <Icon name={icons.arrow_right}/>
-    </button>
+    if session.is_over {
+      <button class="primary onward" on.click={on.new_game()}>"Play again"</button>
+    } else {
+      <button class="primary onward" on.click={session.give(:end_year)}>
+        "End year"
+        <Icon name={icons.arrow_right}/>
+      </button>
+    }
   </footer>
 }
 

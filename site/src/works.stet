@@ -53,7 +53,8 @@ fn draw_mirror(pen: CanvasRenderingContext2D, x: F64, y: F64, is_aimed: Bool = t
   pen.fill()
 }
 
-// A place on dry land. `turn` is how far round the planet it is, and `y` is from the globe's center.
+// A place on dry land. `turn` is how far round the planet it is, and `y` is from the globe's
+// center.
 pub data Site { turn: F64, y: F64 }
 
 const sites_per_band = 48
@@ -65,11 +66,15 @@ pub fn find_sites(land: Terrain) -> List<List<Site>> {
     golden_turn = (0.618034 * F64(site) + 0.37 * F64(band)).floor_mod(1.0)
     row = band * band_height + 12 + rng.below(band_height - 22)
     column = dry_column(land, row, (golden_turn * F64(map_width)).to_int_clamped(0, map_width - 1))
-    Site { turn: F64(column) / F64(map_width), y: radius * (2.0 * F64(row) / F64(map_height) - 1.0) }
+    Site {
+      turn: F64(column) / F64(map_width),
+      y: radius * (2.0 * F64(row) / F64(map_height) - 1.0),
+    }
   }))
 }
 
-// The first land that's a short way east of a column. With none so near, the colony builds on rafts.
+// The first land that's a short way east of a column. With none so near, the colony builds on
+// rafts.
 fn dry_column(land: Terrain, row: Size, from: Size) -> Size {
   for step in 0..map_width / 8 by 5 {
     column = (from + step) % map_width
@@ -107,10 +112,23 @@ pub fn draw_domes(pen: CanvasRenderingContext2D, estate: Estate, sites: [List<Si
 }
 
 // People live where the farms are, or round the vault on the equator. Their lights show after dusk.
-pub fn draw_towns(pen: CanvasRenderingContext2D, estate: Estate, awake: Size, sites: [List<Site>], spin: F64) {
+pub fn draw_towns(
+  pen: CanvasRenderingContext2D,
+  estate: Estate,
+  awake: Size,
+  sites: [List<Site>],
+  spin: F64,
+) {
   farms = estate.farms.sum()
   for at in Latitude.all {
-    people = if farms > 0 { awake * estate.count(:farm, at) / farms } else if at == :equator { awake } else { 0 }
+    people = if farms > 0 {
+      awake * estate.count(:farm, at) / farms
+    } else if at == :equator {
+      awake
+    } else {
+      0
+    }
+
     for site in sites[Int(at)][sites_per_band - min(people, sites_per_band)..] {
       (x, y, _) = project(site, spin) else continue
       dusk = ((x - center_x) / half_width(site.y) - 0.25).clamp(0.0, 0.4) / 0.4

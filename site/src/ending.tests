@@ -1,0 +1,49 @@
+import test_tabs { css }
+import ./helpers { first_years, open_game }
+
+with test_tabs
+
+test "a win is announced, kept as a record, and followed by another world" {
+  set_time_limit(120s)
+  tab = open_game(plan: first_years(:hibernia, 22) + "\n")
+  expect tab.is_visible("Harvests that feed all: 2/3")
+  tab.click("End year")
+  expect tab.is_visible("The planet is awake")
+  expect tab.texts(css(".ending dd")) == ["23", "5", "0"]
+
+  tab.click("Choose a world")
+  tab.click(css("#world-thule"))
+  expect tab.is_visible("Thule · Year 1 of 40")
+  expect tab.texts(css("#census")) == ["12 awake + 228 asleep = 240"]
+  expect tab.is_disabled("Undo")
+
+  tab.reload()
+  tab.click("New game")
+  expect tab.texts(css(".facts"))
+    == ["300 colonists · won in 23 years", "240 colonists", "320 colonists"]
+}
+
+test "a lost game takes no more orders, but can be wound back and lost again" {
+  set_time_limit(120s)
+  tab = open_game(plan: "w108\n.")
+  expect tab.is_visible("The last worker has gone back to sleep")
+  tab.click("Look at the planet")
+  expect tab.texts(css("#census")) == ["0 awake + 300 asleep = 300"]
+  expect tab.is_disabled("Spread for 6")
+    and tab.is_disabled("Wake")
+    and not tab.is_visible("End year")
+
+  tab.click("Undo")
+  tab.click("End year")
+  tab.click("Go back 5 years")
+  expect tab.is_visible("Hibernia · Year 1 of 40") and not tab.is_visible("Look at the planet")
+}
+
+test "canceling the choice of a world keeps the game" {
+  set_time_limit(120s)
+  tab = open_game(plan: ".")
+  tab.click("New game")
+  expect tab.is_visible("Choosing one ends the game that you're playing.")
+  tab.click("Cancel")
+  expect tab.is_visible("Hibernia · Year 2 of 40")
+}
