@@ -35,3 +35,6 @@ svg { flex: none }
 .is-melting { --tone: var(--melting) }
 .is-thawed { --tone: var(--thawed) }
 .is-flooded { --tone: var(--flooded) }
+
+/* News appears over the sky, where it covers no control. */
+.toasts { --toasts-inset: 4.6rem auto auto 1.2rem }

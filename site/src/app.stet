@@ -1,14 +1,16 @@
 import icons { Icon }
+import widgets/toasts
 import widgets/tooltips
 import ./globe { Globe }
 import ./band_panel { BandPanel }
 import ./ending { Ending, WorldPicker }
 import ./game
 import ./guidance { Advisor, Goals }
+import ./logbook { Logbook }
 import ./session
 import ./vault { Vault }
 
-type Overlay = worlds
+type Overlay = worlds | logbook
 
 var overlay: Overlay? = none
 var has_seen_ending = false
@@ -35,6 +37,7 @@ view Page() {
     <BandPanel at={session.selected}/>
     <Vault on.new_game={choose_world()}/>
     <Dialogs/>
+    <toasts.ToastList/>
     <tooltips.Tooltips/>
   </main>
 }
@@ -42,6 +45,7 @@ view Page() {
 view Dialogs() {
   match @overlay {
     some(:worlds) => <WorldPicker on.close={@overlay = none}/>
+    some(:logbook) => <Logbook on.close={@overlay = none}/>
     none => if session.current.outcome() is some(outcome) and not @has_seen_ending {
       <Ending outcome={outcome} on.close={@has_seen_ending = true} on.new_game={choose_world()}/>
     }
@@ -70,6 +74,7 @@ view TopBar() {
         disabled={session.current.year() == 1}
         on.click={session.rewind(1)}
       />
+      <Tool label="Logbook" icon={icons.scroll_text} on.click={@overlay = :logbook}/>
       <Tool label="New game" icon={icons.orbit} on.click={choose_world()}/>
     </div>
   </header>

@@ -1,6 +1,8 @@
 // The game that's being played, and what the views work out from it.
 import storage
+import widgets/toasts
 import ./campaign { Campaign }
+import ./chronicle
 import ./forecast
 import ./game { Order }
 import ./worlds { Latitude, World }
@@ -22,6 +24,13 @@ pub live next_harvest = forecast.next_harvest(@current.estate)
 pub fn select(at: Latitude) { @selected = at }
 
 pub fn give(order: Order) { _ = @saved.change(it => it.give(order)) }
+
+pub fn end_year() {
+  if not @saved.change(it => it.give(:end_year)) { return }
+  for news in chronicle.news_of(@current, @current.past.size) {
+    toasts.show(news.text, kind: if news.is_good { :success } else { :warning }, duration: 4s)
+  }
+}
 
 pub fn start(world: World) {
   @saved.change(it => it.start(world))

@@ -15,7 +15,7 @@ pub view Vault(on.new_game) {
     if session.is_over {
       <button class="primary onward" on.click={on.new_game()}>"Play again"</button>
     } else {
-      <button class="primary onward" on.click={session.give(:end_year)}>
+      <button class="primary onward" on.click={session.end_year()}>
         "End year"
         <Icon name={icons.arrow_right}/>
       </button>
