@@ -1,19 +1,23 @@
 import icons { Icon }
+import storage
 import widgets/toasts
 import widgets/tooltips
 import ./globe { Globe }
 import ./band_panel { BandPanel }
+import ./briefing { Briefing }
 import ./ending { Ending, WorldPicker }
 import ./game
 import ./guidance { Advisor, Goals }
+import ./keys
 import ./logbook { Logbook }
 import ./session
 import ./vault { Vault }
 
-type Overlay = worlds | logbook
+type Overlay = briefing | worlds | logbook
 
 var overlay: Overlay? = none
 var has_seen_ending = false
+live is_briefed = storage.slot("cold-planet.briefed", false)
 
 // A game that's wound back and ends again gets its ending again.
 task forget_ending {
@@ -27,8 +31,13 @@ fn choose_world() {
   @overlay = :worlds
 }
 
+fn close_briefing() {
+  @is_briefed.set(true)
+  @overlay = none
+}
+
 view Page() {
-  <main class="game dark">
+  <main class="game dark" on.keydown={keys.press(event)}>
     <TopBar/>
     <section class="planet" aria-label="The planet">
       <Globe/>
@@ -43,7 +52,8 @@ view Page() {
 }
 
 view Dialogs() {
-  match @overlay {
+  match if @is_briefed.value { @overlay } else { some(Overlay.briefing) } {
+    some(:briefing) => <Briefing on.close={close_briefing()}/>
     some(:worlds) => <WorldPicker on.close={@overlay = none}/>
     some(:logbook) => <Logbook on.close={@overlay = none}/>
     none => if session.current.outcome() is some(outcome) and not @has_seen_ending {
@@ -76,6 +86,7 @@ view TopBar() {
       />
       <Tool label="Logbook" icon={icons.scroll_text} on.click={@overlay = :logbook}/>
       <Tool label="New game" icon={icons.orbit} on.click={choose_world()}/>
+      <Tool label="Help" icon={icons.circle_question_mark} on.click={@overlay = :briefing}/>
     </div>
   </header>
 }

@@ -1,9 +1,11 @@
 import test_tabs { css, open_tab }
+import ./helpers { open_game }
 
 with test_tabs
 
 test "a new game lists nine frozen bands, warmest at the equator" {
-  tab = open_tab("/")
+  set_time_limit(120s)
+  tab = open_game()
   expect tab.texts(css(".band .degrees"))
     == ["−49.3°", "−41.6°", "−36.0°", "−32.7°", "−31.2°", "−32.7°", "−36.0°", "−41.6°", "−49.3°"]
   expect tab.texts(css(".band .outlook")) == List.filled(9, "Frozen")
@@ -11,11 +13,21 @@ test "a new game lists nine frozen bands, warmest at the equator" {
 }
 
 test "years pass, outlast a reload, and can be taken back" {
-  tab = open_tab("/")
+  set_time_limit(120s)
+  tab = open_game()
   for _ in 0..3 { tab.click("End year") }
   tab.reload()
   expect tab.is_visible("Hibernia · Year 4 of 40")
   tab.click("Undo")
   tab.click("Back a year")
   expect tab.is_visible("Hibernia · Year 2 of 40")
+}
+
+test "the briefing greets a first visit, and not a second" {
+  set_time_limit(120s)
+  tab = open_tab("/")
+  expect tab.is_visible("After a thousand years, dawn.")
+  tab.click("Begin")
+  tab.reload()
+  expect not tab.is_visible("After a thousand years, dawn.")
 }

@@ -40,6 +40,7 @@ pub fn open_game(world: World = :hibernia, plan: Str = "") -> BrowserTab {
     orders: orders_in(plan),
   }))
 
+  tab.store(:local, "cold-planet.briefed", "true")
   tab.reload()
   tab
 }
