@@ -4,7 +4,7 @@
 
 :root {
   --radius: 8px;
-  --font-size: 15px;
+  --font-size: 0.9375rem;
   --font-heading: "Iowan Old Style", "Palatino Linotype", Palatino, Georgia, serif;
   --space: #070b16;
   --panel: #101829;
@@ -37,4 +37,8 @@ svg { flex: none }
 .is-flooded { --tone: var(--flooded) }
 
 /* News appears over the sky, where it covers no control. */
-.toasts { --toasts-inset: 4.6rem auto auto 1.2rem }
+.toasts { --toasts-inset: 4.6rem auto auto 1.2rem; width: min(17rem, 60vw) }
+
+@media (width >= 1700px) and (height >= 900px) {
+  :root { font-size: 118% }
+}

@@ -13,8 +13,12 @@ const years_of_notice = 3
 pub data Advice { text: Text, about: Latitude? = none, is_urgent: Bool = false }
 
 pub fn advise(played: Game, outlooks: [Outlook]) -> Advice {
-  if played.outcome() is not none {
-    return Advice { text: "This game is over. Take some years back, or choose another world." }
+  match played.outcome() {
+    some(:won) => return Advice {
+      text: "You've won. Try for fewer years, or choose another world.",
+    }
+    some(_) => return Advice { text: "This game is over. Take some years back, or start again." }
+    none => {}
   }
 
   if band_in_danger(played, outlooks) is some(advice) { return advice }

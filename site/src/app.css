@@ -1,9 +1,9 @@
 .game {
   display: grid;
-  grid-template: "top top" auto "planet band" minmax(0, 1fr) "vault vault" auto / minmax(0, 1fr) clamp(400px, 35vw, 560px);
+  grid-template: "top top" auto "planet band" minmax(0, 1fr) "vault vault" auto / minmax(0, 1fr) clamp(26rem, 35vw, 36rem);
   gap: 10px 18px;
   height: 100dvh;
-  min-height: 700px;
+  min-height: 650px;
   max-width: 1900px;
   margin-inline: auto;
   padding: 10px 18px 14px;
@@ -14,3 +14,10 @@
 .top hgroup p { margin: 0; color: var(--sun); font-size: 0.9rem }
 .tools { display: flex; margin-left: auto }
 .planet { grid-area: planet; display: grid; grid-template-rows: minmax(0, 1fr) auto }
+
+@media (width <= 1000px) {
+  .game { grid-template: "top" "planet" "band" "vault" / minmax(0, 1fr); height: auto; padding: 10px 10px 0 }
+  .top { flex-wrap: wrap; gap: 6px 0 }
+  .top h1 { font-size: clamp(1rem, 4.4vw, 1.45rem) }
+  .planet { grid-template-rows: clamp(400px, 68vw, 560px) auto }
+}

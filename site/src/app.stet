@@ -63,12 +63,16 @@ view Dialogs() {
 }
 
 view TopBar() {
-  live year = session.current.year() - (if session.is_over { 1 } else { 0 })
+  live date = if session.is_over {
+    "After {session.current.past.size} years"
+  } else {
+    "Year {session.current.year()} of {game.last_year}"
+  }
 
   <header class="top">
     <hgroup>
       <h1>"Waking the Cold Planet"</h1>
-      <p id="year">"{session.current.estate.world.label} · Year {@year} of {game.last_year}"</p>
+      <p id="year">"{session.current.estate.world.label} · {@date}"</p>
     </hgroup>
     <Goals/>
     <div class="tools">

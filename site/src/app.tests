@@ -1,5 +1,5 @@
 import test_tabs { css, open_tab }
-import ./helpers { open_game }
+import ./helpers { first_years, open_game }
 
 with test_tabs
 
@@ -30,4 +30,15 @@ test "the briefing greets a first visit, and not a second" {
   tab.click("Begin")
   tab.reload()
   expect not tab.is_visible("After a thousand years, dawn.")
+}
+
+test "the page fits a phone and a small laptop, with End year in reach" {
+  set_time_limit(120s)
+  tab = open_game(plan: first_years(:hibernia, 20))
+  for (width, height) in [(360, 740), (1024, 660)] {
+    tab.resize(width, height)
+    expect not tab.overflows_horizontally(css("html"))
+    button = tab.bounding_box("End year")
+    expect button.y + button.height <= F64(height)
+  }
 }

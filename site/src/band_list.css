@@ -11,7 +11,7 @@
   padding: 0 10px;
   border-left: 3px solid var(--tone);
   border-radius: 0 8px 8px 0;
-  background: rgb(16 24 41 / 0.8);
+  background: rgb(16 24 41 / 0.92);
   line-height: 1.2;
   text-align: left;
   white-space: nowrap;
@@ -27,3 +27,10 @@
 .holdings { display: flex; justify-content: end; gap: 5px; color: var(--faint); font-size: 0.72rem }
 .holdings > span { display: flex; align-items: center; gap: 1px }
 .holdings :global(svg) { width: 11px; height: 11px }
+
+@media (width <= 640px) {
+  .band { padding-inline: 6px }
+  .name, .degrees { font-size: 0.84rem }
+  .outlook { grid-column: 1 / -1; font-size: 0.72rem }
+  .holdings { display: none }
+}

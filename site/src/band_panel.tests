@@ -31,7 +31,7 @@ test "a mirror is moved to another band, and a greenhouse is sold" {
   tab.click("Sell +12")
   expect tab.is_disabled("Park") and tab.is_disabled("Sell +12")
   tab.click(css("#band-north_cap"))
-  tab.click("Aim 1 of 1 parked")
+  tab.click("Aim (1 free)")
   expect tab.texts(css("#band-north_cap .holdings")) == ["1 mirror"]
   expect tab.texts(css("#band-equator .holdings")) == [""]
   expect tab.is_visible("Launch for 45") and tab.is_disabled("No farmland here")

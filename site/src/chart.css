@@ -1,5 +1,5 @@
 figure { display: flex; flex: 1; flex-direction: column; gap: 3px; margin: 0 }
-.paper { position: relative; flex: 1; min-height: 150px }
+.paper { position: relative; flex: 1; min-height: 120px }
 canvas { position: absolute; width: 100%; height: 100% }
 
 figcaption { display: flex; flex-wrap: wrap; gap: 0 11px; margin: 0; color: var(--faint); font-size: 0.74rem }
@@ -9,3 +9,7 @@ figcaption span::before { content: ""; display: inline-block; width: 14px; margi
 .unaided { --stroke: 2px dotted #7fb4f0 }
 .tipping { --stroke: 2px dotted #8fdc84; color: var(--thawed) }
 .tipping, .no-tipping { margin-left: auto; cursor: help }
+
+@media (width <= 1000px) {
+  .paper { min-height: 200px }
+}

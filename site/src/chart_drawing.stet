@@ -84,8 +84,9 @@ fn draw_axes(pen: CanvasRenderingContext2D, frame: Frame, this_year: Int) {
   }
 
   pen.text_align = :center
+  years_apart = if frame.x(this_year + 2) - frame.x(this_year) > 36.0 { 2 } else { 4 }
   for year in frame.first_year..=frame.last_year {
-    if (year - this_year) % 2 != 0 { continue }
+    if (year - this_year) % years_apart != 0 { continue }
     pen.fill_style = if year == this_year { past_color } else { faint_color }
     pen.fill_text(
       if year == this_year { "Year {year}" } else { "{year}" },

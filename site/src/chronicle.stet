@@ -41,6 +41,8 @@ fn good(text: Str) -> News { News { text, is_good: true } }
 
 fn bad(text: Str) -> News { News { text, is_good: false } }
 
+pub fn told(news: [News]) -> Text { news.map(item => item.text).join(" ") }
+
 pub data Entry { year: Int, workers: Int, wages: Int, harvest: Int, food_left: Int, news: Text }
 pub Entry is fields.Fields
 
@@ -53,7 +55,7 @@ pub fn entries(played: Game) -> List<Entry> {
       wages: record.wages,
       harvest: record.harvest,
       food_left: record.food_left,
-      news: news_of(played, index + 1).map(news => news.text).join(" "),
+      news: told(news_of(played, index + 1)),
     }
   })
 }

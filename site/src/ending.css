@@ -38,3 +38,9 @@ dd { font-size: 1.6rem; font-weight: 600 }
 .orb-hibernia { --belt: #5d9c4c }
 .orb-thule { --belt: #2466ad }
 .orb-ember { --belt: #d9853b }
+
+/* Where there's room, the ending leaves the planet in view. */
+@media (width > 1000px) {
+  .beside-planet { margin-right: max(3vw, 50vw - 900px) }
+  .beside-planet::backdrop { background: linear-gradient(90deg, transparent 45%, rgb(4 7 16 / 0.8) 65%) }
+}

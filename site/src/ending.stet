@@ -17,7 +17,7 @@ pub view Ending(outcome: Outcome, on.close, on.new_game) {
   live years = session.current.past.size
   live world = session.current.estate.world
 
-  <dialog.Dialog aria-labelledby="ending-title" on.close={on.close()}>
+  <dialog.Dialog class="beside-planet" aria-labelledby="ending-title" on.close={on.close()}>
     <div class="ending" class.won={outcome == :won}>
       <h2 id="ending-title">{headline(outcome)}</h2>
       <p id="ending-story">

@@ -18,3 +18,7 @@
 .advisor > :global(svg) { width: 20px; height: 20px; color: var(--tone) }
 .advisor p { flex: 1; font-size: 0.93rem; line-height: 1.3 }
 .advisor button { border: 1px solid var(--tone); background: none; color: var(--tone); white-space: nowrap }
+
+@media (width <= 1000px) {
+  .goals { flex-basis: 100%; order: 1; justify-content: start; gap: 0 14px }
+}

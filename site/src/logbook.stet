@@ -6,12 +6,12 @@ import ./session
 
 pub view Logbook(on.close) {
   live columns = [
-    column("year", "Year", numeric: true),
-    column("workers", "Workers", numeric: true),
-    column("wages", "Earned", numeric: true),
-    column("harvest", "Harvest", numeric: true),
-    column("food_left", "Rations left", numeric: true),
-    column("news", "News", sortable: false),
+    column("year", "Year", width: 84, numeric: true),
+    column("workers", "Workers", width: 124, numeric: true),
+    column("wages", "Earned", width: 116, numeric: true),
+    column("harvest", "Harvest", width: 118, numeric: true),
+    column("food_left", "In store", width: 118, numeric: true),
+    column("news", "News", sortable: false, cell_class: "news"),
   ]
 
   live entries = chronicle.entries(session.current)

@@ -27,9 +27,10 @@ pub fn give(order: Order) { _ = @saved.change(it => it.give(order)) }
 
 pub fn end_year() {
   if not @saved.change(it => it.give(:end_year)) { return }
-  for news in chronicle.news_of(@current, @current.past.size) {
-    toasts.show(news.text, kind: if news.is_good { :success } else { :warning }, duration: 4s)
-  }
+  news = chronicle.news_of(@current, @current.past.size)
+  if news.is_empty() { return }
+  kind: toasts.Kind = if news.all(item => item.is_good) { :success } else { :warning }
+  toasts.show(chronicle.told(news), kind: kind, duration: 4s)
 }
 
 pub fn start(world: World) {

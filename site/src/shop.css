@@ -21,3 +21,8 @@ button { padding-inline: 8px; border: 1px solid #3a4a70; background: none; font-
 .add:enabled:hover { background: rgb(255 180 84 / 0.26) }
 .add:disabled { border-color: var(--line); color: var(--faint); opacity: 0.8 }
 .remove:enabled:hover { background: var(--line) }
+
+@media (width <= 640px) {
+  button { height: auto; min-height: 2.4rem; padding-inline: 5px; line-height: 1.1 }
+  .add { white-space: normal }
+}

@@ -68,7 +68,7 @@ fn add_label(item: Item) -> Text {
   price = session.current.estate.price(item)
   match item {
     :dust => "Spread for {price}"
-    :mirror if price == 0 => "Aim 1 of {session.current.estate.parked_mirrors} parked"
+    :mirror if price == 0 => "Aim ({session.current.estate.parked_mirrors} free)"
     :mirror => "Launch for {price}"
     :greenhouse => "Build for {price}"
     :farm => "Sow for {price}"

@@ -34,7 +34,7 @@ const meadow = rgb(66.0, 128.0, 62.0)
 const highland = rgb(152.0, 136.0, 108.0)
 const young_crop = rgb(112.0, 164.0, 66.0)
 const ripe_crop = rgb(216.0, 186.0, 92.0)
-const sea_ice = rgb(178.0, 208.0, 236.0)
+const sea_ice = rgb(196.0, 220.0, 242.0)
 const snow = rgb(240.0, 245.0, 253.0)
 const soot = rgb(58.0, 50.0, 56.0)
 

@@ -17,7 +17,7 @@ pub data Terrain {
 }
 
 pub fn survey(world: World) -> Terrain {
-  bumps = Noise(u64(Int(world) + 3))
+  bumps = Noise(u64(Int(world) + 5))
   compass = List.filled_by(map_width, column => {
     longitude = tau * F64(column) / F64(map_width)
     (longitude.sin(), longitude.cos())

@@ -1,7 +1,7 @@
 .vault {
   grid-area: vault;
   display: grid;
-  grid-template-columns: auto auto minmax(240px, 1fr) auto;
+  grid-template-columns: auto auto minmax(0, 1fr) auto;
   align-items: center;
   gap: 12px clamp(16px, 2.6vw, 48px);
   padding: 10px 14px;
@@ -19,9 +19,9 @@
 .pods i { border-radius: 1px; background: #2c4468; transition: background-color 0.8s }
 .pods .open { background: var(--sun) }
 
-.stores { display: flex; gap: 10px; line-height: 1.2 }
-.stores > div { min-width: 84px }
-#food { min-width: 142px }
+.stores { display: flex; gap: 1rem; line-height: 1.2 }
+.stores > div { min-width: 5rem }
+#food { min-width: 8.4rem }
 dt { color: var(--faint); font-size: 0.74rem; font-weight: 400 }
 dd { font-size: 1.45rem; font-weight: 600 }
 .note { color: var(--faint); font-size: 0.78rem; font-weight: 400 }
@@ -32,3 +32,24 @@ dd { font-size: 1.45rem; font-weight: 600 }
 .waking p { grid-column: 1 / -1 }
 #wake { border: 1px solid #3a4a70; background: #18233b; white-space: nowrap }
 .onward { height: 52px; padding-inline: 22px; font-size: 1.05rem; font-weight: 600 }
+
+@media (width <= 1180px) {
+  .pods { display: none }
+}
+
+@media (width <= 1000px) {
+  .vault { grid-template-columns: minmax(0, 1fr) auto; gap: 6px 12px; padding: 8px 12px; border-radius: 14px 14px 0 0 }
+  .census, .stores { grid-column: 1 / -1 }
+  .census p { margin: 0 }
+  .stores { justify-content: space-between }
+  .stores > div, #food { min-width: 0 }
+  dd { font-size: 1.15rem }
+  .note { font-size: 0.72rem }
+  .waking { grid-template-columns: 1fr 84px; gap: 2px 8px }
+  .onward { height: 46px; padding-inline: 12px; font-size: 0.95rem }
+}
+
+/* The credits stay in view while the page is scrolled to the shop. */
+@media (width <= 1000px) and (height >= 600px) {
+  .vault { position: sticky; bottom: 0; box-shadow: 0 -6px 18px var(--space) }
+}

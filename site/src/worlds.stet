@@ -25,7 +25,7 @@ pub type Plots = Int where 0 <= it <= max_plots
 
 pub table World | label: Str | colonists: Headcount | sun_percent: Int | blurb: Str {
   hibernia      | "Hibernia" | 300                  | 100              | "A good first world, with farmland where the sun is strongest."
-  thule         | "Thule"    | 240                  | 97               | "The sun is dimmer, and the equator is open sea beneath the ice."
+  thule         | "Thule"    | 240                  | 97               | "The sun is dimmer, and there's no farmland at all on the equator."
   ember         | "Ember"    | 320                  | 107              | "Quick to thaw, and too quick to flood. Warm neighbors are a danger."
 }
 
