@@ -65,6 +65,13 @@ pub fn Game.apply(edit self, order: Order) -> Bool {
   // Whatever the order, more people are awake only if there's a year of food for them all.
   claim if @colony.awake > old @colony.awake { @colony.food >= @colony.awake }
   claim if order != :end_year { @colony.food == old @colony.food }
+  claim if order is :wake(count) and old @outcome() is none {
+    result == (1 <= count <= old @colony.asleep and old @colony.awake + count <= old @colony.food)
+  }
+
+  // Nobody goes back to sleep while there's a ration for them.
+  claim @colony.awake >= min(old @colony.awake, old @colony.food)
+  claim if order == :end_year { result == (old @outcome() is none) }
 
   // Temperatures move only as a year ends, and then just as the energy balance says.
   claim if result and order == :end_year {

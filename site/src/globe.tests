@@ -65,3 +65,16 @@ test "a mirror's beam falls on its own band, until it's parked" {
   tab.click("Park")
   expect not has_beam(tab, :equator)
 }
+
+test "with motion allowed, the globe turns, and a change fades in" {
+  set_time_limit(120s)
+  tab = open_game()
+  tab.set_reduced_motion(false)
+  before = color_of(tab, :equator)
+  wait(1s)
+  expect color_of(tab, :equator) != before
+
+  for _ in 0..5 { tab.press("d") }
+  wait(1s)
+  expect before.2 > 200 and color_of(tab, :equator).2 < 170
+}
