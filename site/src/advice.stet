@@ -62,8 +62,8 @@ fn band_in_danger(played: Game, outlooks: [Outlook]) -> Advice? {
 fn urgent(text: Str, about: Latitude) -> Advice { Advice { text, about, is_urgent: true } }
 
 fn way_to_cool(played: Game, at: Latitude) -> Str {
-  if played.estate.count(:mirror, at) > 0 { return "Park its mirrors." }
-  if played.estate.count(:greenhouse, at) > 0 { return "Sell its greenhouses." }
+  if played.estate.count(:mirror, at) > 0 { return "Park a mirror." }
+  if played.estate.count(:greenhouse, at) > 0 { return "Sell a greenhouse." }
   "Its neighbors are warming it, so take their aid away or farm elsewhere."
 }
 
@@ -134,7 +134,7 @@ fn on_growing(played: Game) -> Advice {
   }
 
   Advice {
-    text: "The farms grow {harvest} of the {colony.original} rations that you need. Move your mirrors to thaw another band, or warm a cool one to 12° for a full crop.",
+    text: "The farms grow {harvest} of the {colony.original} rations that you need. Thaw another band with dust and mirrors, or warm a cool one to 12° for a full crop.",
   }
 }
 

@@ -26,7 +26,7 @@ test "the advice follows the opening" {
 }
 
 test "the advice follows the colony's growth" {
-  expect advice_in_year(6) == "The Equator will flood in 3 years. Park its mirrors."
+  expect advice_in_year(6) == "The Equator will flood in 3 years. Park a mirror."
   expect advice_in_year(6, orders: "-2m4") == "The Equator has open ground. Sow farms there."
   expect advice_in_year(6, orders: "-2m4 +3f4").starts_with("The farms can feed 12 more.")
   expect advice_in_year(6, orders: "-2m4 +3f4 w12").contains("once you can pay")
@@ -35,7 +35,7 @@ test "the advice follows the colony's growth" {
 
 test "the nearest danger comes first" {
   // The North Tropic floods in two years, and the Equator in four.
-  expect advice_in_year(14) == "The North Tropic will flood in 2 years. Park its mirrors."
+  expect advice_in_year(14) == "The North Tropic will flood in 2 years. Park a mirror."
   expect advice_after("w58\n.").text.starts_with("There's no food for 20 of the workers.")
   expect advice_in_year(6, orders: "+3f4\n.\n.\n.").starts_with("The Equator is under water")
 }

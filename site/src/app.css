@@ -1,6 +1,10 @@
 .game {
   display: grid;
-  grid-template: "top top" auto "planet band" minmax(0, 1fr) "vault vault" auto / minmax(0, 1fr) clamp(26rem, 35vw, 36rem);
+  grid-template:
+    "top top" auto
+    "planet band" minmax(0, 1fr)
+    "vault vault" auto
+    / minmax(0, 1fr) clamp(26rem, 35vw, 36rem);
   gap: 10px 18px;
   height: 100dvh;
   min-height: 650px;
@@ -16,7 +20,12 @@
 .planet { grid-area: planet; display: grid; grid-template-rows: minmax(0, 1fr) auto }
 
 @media (width <= 1000px) {
-  .game { grid-template: "top" "planet" "band" "vault" / minmax(0, 1fr); height: auto; padding: 10px 10px 0 }
+  .game {
+    grid-template: "top" "planet" "band" "vault" / minmax(0, 1fr);
+    height: auto;
+    padding: 10px 10px 0;
+  }
+
   .top { flex-wrap: wrap; gap: 6px 0 }
   .top h1 { font-size: clamp(1rem, 4.4vw, 1.45rem) }
   .planet { grid-template-rows: clamp(400px, 68vw, 560px) auto }

@@ -1,12 +1,13 @@
+// The page's layout, its top bar, and which dialog is open.
 import icons { Icon }
 import storage
 import widgets/toasts
 import widgets/tooltips
-import ./globe { Globe }
 import ./band_panel { BandPanel }
 import ./briefing { Briefing }
 import ./ending { Ending, WorldPicker }
 import ./game
+import ./globe { Globe }
 import ./guidance { Advisor, Goals }
 import ./keys
 import ./logbook { Logbook }
@@ -52,7 +53,9 @@ view Page() {
 }
 
 view Dialogs() {
-  match if @is_briefed.value { @overlay } else { some(Overlay.briefing) } {
+  live shown: Overlay? = if @is_briefed.value { @overlay } else { :briefing }
+
+  match @shown {
     some(:briefing) => <Briefing on.close={close_briefing()}/>
     some(:worlds) => <WorldPicker on.close={@overlay = none}/>
     some(:logbook) => <Logbook on.close={@overlay = none}/>

@@ -1,10 +1,26 @@
 .ending, .worlds { display: grid; gap: 12px }
 h2 { font: 500 1.6rem/1.15 var(--font-heading) }
 .won h2 { color: var(--sun) }
-footer { display: flex; flex-wrap: wrap; align-items: center; justify-content: end; gap: 8px; margin-top: 4px }
+
+footer {
+  display: flex;
+  flex-wrap: wrap;
+  align-items: center;
+  justify-content: end;
+  gap: 8px;
+  margin-top: 4px;
+}
+
 footer p { flex: 1; color: var(--faint); font-size: 0.85rem }
 
-dl { display: flex; justify-content: space-between; gap: 16px; padding-block: 12px; border-block: 1px solid var(--line) }
+dl {
+  display: flex;
+  justify-content: space-between;
+  gap: 16px;
+  padding-block: 12px;
+  border-block: 1px solid var(--line);
+}
+
 dt { color: var(--faint); font-size: 0.8rem; font-weight: 400 }
 dd { font-size: 1.6rem; font-weight: 600 }
 
@@ -42,5 +58,8 @@ dd { font-size: 1.6rem; font-weight: 600 }
 /* Where there's room, the ending leaves the planet in view. */
 @media (width > 1000px) {
   .beside-planet { margin-right: max(3vw, 50vw - 900px) }
-  .beside-planet::backdrop { background: linear-gradient(90deg, transparent 45%, rgb(4 7 16 / 0.8) 65%) }
+
+  .beside-planet::backdrop {
+    background: linear-gradient(90deg, transparent 45%, rgb(4 7 16 / 0.8) 65%);
+  }
 }

@@ -1,4 +1,10 @@
-.stage { container-type: size; display: grid; grid-template-columns: 100%; place-items: center; overflow: clip }
+.stage {
+  container-type: size;
+  display: grid;
+  grid-template-columns: 100%;
+  place-items: center;
+  overflow: clip;
+}
 
 /* The globe fills the middle nine tenths of the canvas's height, and so does the list beside it.
    The list needs a certain height, so in a narrow window it lies over the globe's night side. */
@@ -10,7 +16,14 @@
   height: var(--height);
 }
 
-canvas { position: absolute; width: calc(var(--height) / 0.9); max-width: none; height: 100%; cursor: pointer }
+canvas {
+  position: absolute;
+  width: calc(var(--height) / 0.9);
+  max-width: none;
+  height: 100%;
+  cursor: pointer;
+}
+
 .beside { position: absolute; inset: 5% 0 5% auto; width: var(--list-width) }
 
 @media (width <= 640px) {

@@ -1,5 +1,23 @@
-.goals { display: flex; flex: 1; flex-wrap: wrap; justify-content: center; gap: 2px 18px; margin: 0; padding: 0; list-style: none }
-.goals li { display: flex; align-items: center; gap: 5px; margin: 0; color: var(--faint); font-size: 0.82rem }
+.goals {
+  display: flex;
+  flex: 1;
+  flex-wrap: wrap;
+  justify-content: center;
+  gap: 2px 18px;
+  margin: 0;
+  padding: 0;
+  list-style: none;
+}
+
+.goals li {
+  display: flex;
+  align-items: center;
+  gap: 5px;
+  margin: 0;
+  color: var(--faint);
+  font-size: 0.82rem;
+}
+
 .goals .met { color: var(--thawed) }
 
 .advisor {
@@ -17,7 +35,13 @@
 .urgent { --tone: var(--flooded) }
 .advisor > :global(svg) { width: 20px; height: 20px; color: var(--tone) }
 .advisor p { flex: 1; font-size: 0.93rem; line-height: 1.3 }
-.advisor button { border: 1px solid var(--tone); background: none; color: var(--tone); white-space: nowrap }
+
+.advisor button {
+  border: 1px solid var(--tone);
+  background: none;
+  color: var(--tone);
+  white-space: nowrap;
+}
 
 @media (width <= 1000px) {
   .goals { flex-basis: 100%; order: 1; justify-content: start; gap: 0 14px }

@@ -10,12 +10,27 @@
   background: #18233b;
 }
 
-h3 { display: flex; align-items: center; gap: 6px; font: 600 0.92rem var(--font-sans); letter-spacing: 0 }
+h3 {
+  display: flex;
+  align-items: center;
+  gap: 6px;
+  font: 600 0.92rem var(--font-sans);
+  letter-spacing: 0;
+}
+
 h3 :global(svg) { width: 15px; height: 15px; color: var(--sun) }
 .count { margin-left: auto; color: var(--faint); font-weight: 400 }
 p { min-height: 2.5em; color: var(--faint); font-size: 0.77rem; line-height: 1.25 }
 .buttons { display: flex; gap: 5px; margin-top: auto }
-button { padding-inline: 8px; border: 1px solid #3a4a70; background: none; font-size: 0.8rem; white-space: nowrap }
+
+button {
+  padding-inline: 8px;
+  border: 1px solid #3a4a70;
+  background: none;
+  font-size: 0.8rem;
+  white-space: nowrap;
+}
+
 .add { flex: 1; min-width: 0 }
 .add:enabled { border-color: #8a6a38; background: rgb(255 180 84 / 0.13); color: var(--sun) }
 .add:enabled:hover { background: rgb(255 180 84 / 0.26) }

@@ -38,7 +38,13 @@ dd { font-size: 1.45rem; font-weight: 600 }
 }
 
 @media (width <= 1000px) {
-  .vault { grid-template-columns: minmax(0, 1fr) auto; gap: 6px 12px; padding: 8px 12px; border-radius: 14px 14px 0 0 }
+  .vault {
+    grid-template-columns: minmax(0, 1fr) auto;
+    gap: 6px 12px;
+    padding: 8px 12px;
+    border-radius: 14px 14px 0 0;
+  }
+
   .census, .stores { grid-column: 1 / -1 }
   .census p { margin: 0 }
   .stores { justify-content: space-between }
