@@ -46,3 +46,11 @@ test "a thawed band takes farms until its plots run out" {
   expect tab.texts(css("#farm .count")) == ["4/4"]
   expect tab.is_disabled("No room for more")
 }
+
+test "a farm's crop is quoted at the temperature that the year will end on" {
+  set_time_limit(120s)
+
+  // The equator is at 10 degrees, which is worth nine rations, and is heading for 16.
+  tab = open_game(plan: first_years(:hibernia, 5))
+  expect tab.is_visible("Each will grow 10 rations this year.")
+}

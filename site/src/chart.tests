@@ -10,12 +10,13 @@ fn color_at(
   scale: (Int, Int),
   year: Int,
   degrees: F64,
+  nudge: F64 = 0.0,
 ) -> (Int, Int, Int) {
   wait(300ms)
   box = tab.bounding_box(css("#chart"))
   x = 34.0 + (box.width - 42.0) * F64(year - years.0) / F64(years.1 - years.0)
   y = 8.0 + (box.height - 28.0) * (F64(scale.1) - degrees) / F64(scale.1 - scale.0)
-  color = tab.color_at(css("#chart"), x, y)
+  color = tab.color_at(css("#chart"), x + nudge, y)
   (Int(color.r), Int(color.g), Int(color.b))
 }
 
@@ -68,4 +69,26 @@ test "the legend lists only the forecasts that differ" {
   expect tab.texts(css("figcaption span"))[..2] == ["As it stands", "No aid"]
   tab.click("Spread for 6")
   expect tab.texts(css("figcaption span"))[..3] == ["As it stands", "Dust kept up", "No aid"]
+}
+
+// Whether a broken line of about this color passes through a point of the third year's chart.
+fn is_crossed(tab: BrowserTab, year: Int, degrees: F64, color: (Int, Int, Int)) -> Bool {
+  for nudge in -4..=4 {
+    (r, g, b) = color_at(tab, (1, 13), (-40, 30), year, degrees, nudge: F64(nudge))
+    if (r - color.0).abs() + (g - color.1).abs() + (b - color.2).abs() < 30 { return true }
+  }
+
+  false
+}
+
+test "the other forecasts, the tipping point and the zones are drawn where they belong" {
+  set_time_limit(120s)
+  tab = open_game(plan: "+2m4 +5d4\n+1d4")
+  expect is_crossed(tab, 12, 13.95, (201, 166, 255))
+  expect is_crossed(tab, 12, -30.89, (127, 180, 240))
+  expect is_crossed(tab, 12, -2.56, (143, 220, 132))
+
+  (below, above) =
+    (color_at(tab, (1, 13), (-40, 30), 7, 21.2), color_at(tab, (1, 13), (-40, 30), 7, 22.8))
+  expect below.1 > below.0 + 50 and above.0 > above.1 + 50
 }

@@ -47,3 +47,17 @@ test "canceling the choice of a world keeps the game" {
   tab.click("Cancel")
   expect tab.is_visible("Hibernia · Year 2 of 40")
 }
+
+test "the ending counts the farms that were washed away" {
+  set_time_limit(120s)
+  tab = open_game(plan: first_years(:hibernia, 5) + "\n+3f4" + "\n.".repeat(5))
+  expect tab.texts(css(".ending dd")) == ["11", "1", "3"]
+}
+
+test "the game ends with its fortieth year" {
+  set_time_limit(120s)
+  tab = open_game(plan: first_years(:hibernia, 7) + "\n.".repeat(32))
+  expect tab.is_visible("Hibernia · Year 40 of 40")
+  tab.click("End year")
+  expect tab.is_visible("30 colonists are awake, and 270 will sleep on until another dawn.")
+}

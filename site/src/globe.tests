@@ -78,3 +78,11 @@ test "with motion allowed, the globe turns, and a change fades in" {
   wait(1s)
   expect before.2 > 200 and color_of(tab, :equator).2 < 170
 }
+
+test "a flood turns a band's lowlands to water" {
+  set_time_limit(120s)
+  tab = open_game(plan: first_years(:hibernia, 5) + "\n+3f4\n.")
+  dry = color_of(tab, :equator)
+  tab.click("End year")
+  expect color_of(tab, :equator).2 > dry.2 + 15
+}
