@@ -35,7 +35,7 @@ pub type Estate {
   claim every method { @world == old @world }
 
 pub fn Estate.new(world: World) -> Estate {
-  claim result.world == world
+  claim result.world == world and result.farms.all(count => count == 0)
 
   Estate {
     world,
@@ -154,13 +154,32 @@ pub fn Estate.earn(edit self, wages: Size) {
   @credits += wages
 }
 
+// What these farms grow in a year that leaves the bands like this.
+pub spec fn spec_harvest(farms: [Size], bands: [Band]) -> Int {
+  require farms.size <= bands.size
+
+  range_list(0, farms.size).sum(at => farms[at] * farming.spec_crop(bands[at].temperature))
+}
+
+// A year takes one farm from each band that it leaves flooded, and adds none.
+pub spec fn only_floods_took_farms(was: Estate, now: Estate) -> Bool {
+  every at in 0..band_count {
+    now.farms[at] == max(was.farms[at] - if now.bands[at].temperature >= 2200 { 1 } else { 0 }, 0)
+  }
+}
+
 // Runs the climate for a year, and returns the harvest at the end of it.
 pub fn Estate.pass_year(edit self) -> Size {
   claim @bands == climate.after_a_year(old @bands) and @credits == old @credits
+  claim result == spec_harvest(old @farms, @bands)
+  claim only_floods_took_farms(old self, self)
 
   @bands = climate.after_a_year(@bands)
   var harvest = 0
   for at in 0..band_count {
+    invariant harvest
+      == range_list(0, at).sum(i => (old @farms)[i] * farming.spec_crop(@bands[i].temperature))
+
     temperature = @bands[at].temperature
     harvest += @farms[at] * farming.crop(temperature)
     @farms[at] = farming.farms_left(@farms[at], temperature)

@@ -19,6 +19,7 @@ pub table Condition | label: Str {
 pub fn condition(temperature: Temperature) -> Condition {
   claim (result == :thawed) == (0 <= temperature < 2200)
   claim (result == :flooded) == (temperature >= 2200)
+  claim (result == :frozen) == (temperature <= -1000)
 
   if temperature <= climate.ice_bound { return :frozen }
   if temperature < climate.thaw_point { return :melting }
@@ -27,11 +28,17 @@ pub fn condition(temperature: Temperature) -> Condition {
 
 // The rations that one farm grows in a year that ends at this temperature.
 pub fn crop(temperature: Temperature) -> Size {
+  claim result == spec_crop(temperature)
   claim result <= best_crop
   claim (result > 0) == (0 <= temperature < 2200)
 
   if condition(temperature) != :thawed { return 0 }
   least_crop + (best_crop - least_crop) * min(temperature, best_crop_point) / best_crop_point
+}
+
+// The README's rule, written apart from the code above and with its numbers spelled out.
+pub spec fn spec_crop(temperature: Int) -> Int {
+  if 0 <= temperature < 2200 { min(4 + temperature / 200, 10) } else { 0 }
 }
 
 // Farms wait out a frost, but each year of flood washes one away.

@@ -42,9 +42,30 @@ pub type Game {
   claim @colony.awake + @colony.asleep == @estate.world.colonists
   claim @past.size <= last_year
   claim every method { @estate.world == old @estate.world }
+  // The stores change only as a year ends, by what the workers ate and what the farms grew.
+  claim every method {
+    if @past.size == old @past.size {
+      @colony.food == old @colony.food
+    } else {
+      @past.size == old @past.size + 1 and ate_and_harvested(old self, self)
+    }
+  }
+  // Whatever the rule for a crop, a colony with no farms gains no food.
+  claim every method {
+    if (old @estate.farms).all(count => count == 0) { @colony.food <= old @colony.food }
+  }
+
+spec fn ate_and_harvested(was: Game, now: Game) -> Bool {
+  eaten = min(was.colony.awake, was.colony.food)
+  harvest = estate.spec_harvest(was.estate.farms, now.estate.bands)
+  now.colony.food == was.colony.food - eaten + harvest
+    and estate.only_floods_took_farms(was.estate, now.estate)
+}
 
 pub fn Game.new(world: World) -> Game {
-  claim result.estate.world == world
+  claim result.estate.world == world and result.past.is_empty()
+  claim result.colony.awake == 12 and result.colony.food == 120
+  claim result.estate.farms.all(count => count == 0)
 
   Game { estate: Estate(world), colony: Colony(world.colonists, first_food) }
 }
@@ -72,6 +93,7 @@ pub fn Game.apply(edit self, order: Order) -> Bool {
   // Nobody goes back to sleep while there's a ration for them.
   claim @colony.awake >= min(old @colony.awake, old @colony.food)
   claim if order == :end_year { result == (old @outcome() is none) }
+  claim @past.size == old @past.size + if result and order == :end_year { 1 } else { 0 }
 
   // Temperatures move only as a year ends, and then just as the energy balance says.
   claim if result and order == :end_year {
