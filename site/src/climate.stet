@@ -141,7 +141,7 @@ pub fn without_aid(bands: [Band]) -> List<Band> {
   bands.map(band => Band { ..band, aid: Aid {} })
 }
 
-spec fn is_abandoned_ice(band: Band) -> Bool {
+pub spec fn is_abandoned_ice(band: Band) -> Bool {
   band.temperature <= -20 * degree and band.aid == Aid {}
 }
 

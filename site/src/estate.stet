@@ -36,6 +36,7 @@ pub type Estate {
 
 pub fn Estate.new(world: World) -> Estate {
   claim result.world == world and result.farms.all(count => count == 0)
+  claim result.bands.all(band => climate.is_abandoned_ice(band))
 
   Estate {
     world,
@@ -98,12 +99,30 @@ pub spec fn same_temperatures(a: [Band], b: [Band]) -> Bool {
   }
 }
 
+// Each band has the aid and the farms that it had, but for `change` more of one item on one band.
+pub spec fn differs_only_by(
+  was: Estate,
+  now: Estate,
+  change: Int,
+  item: Item,
+  at: Latitude,
+) -> Bool {
+  every i in 0..band_count {
+    (had, has, here) = (was.bands[i].aid, now.bands[i].aid, if i == Int(at) { change } else { 0 })
+    has.dust - had.dust == (if item == :dust { here } else { 0 })
+      and has.mirrors - had.mirrors == (if item == :mirror { here } else { 0 })
+      and has.greenhouses - had.greenhouses == (if item == :greenhouse { here } else { 0 })
+      and now.farms[i] - was.farms[i] == (if item == :farm { here } else { 0 })
+  }
+}
+
 pub fn Estate.add(edit self, item: Item, at: Latitude) -> Bool {
   spec has_room = old @count(item, at) < old @limit(item, at)
   spec is_fit = item != :farm or 0 <= old @band(at).temperature < 2200
   claim result == (has_room and is_fit and old @price(item) <= old @credits)
   claim if result { @credits == old @credits - old @price(item) } else { identical(self, old self) }
   claim if result { @count(item, at) == old @count(item, at) + 1 }
+  claim if result { differs_only_by(old self, self, 1, item, at) }
   claim same_temperatures(@bands, old @bands)
 
   if @obstacle(item, at) is not none { return false }
@@ -130,6 +149,7 @@ pub fn Estate.remove(edit self, item: Item, at: Latitude) -> Bool {
     identical(self, old self)
   }
 
+  claim if result { differs_only_by(old self, self, -1, item, at) }
   claim same_temperatures(@bands, old @bands)
 
   if @count(item, at) == 0 { return false }

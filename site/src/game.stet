@@ -42,12 +42,16 @@ pub type Game {
   claim @colony.awake + @colony.asleep == @estate.world.colonists
   claim @past.size <= last_year
   claim every method { @estate.world == old @estate.world }
-  // The stores change only as a year ends, by what the workers ate and what the farms grew.
+  // Temperatures and stores change only as a year ends: the one by the energy balance, and the
+  // other by what the workers ate and what the farms grew.
   claim every method {
     if @past.size == old @past.size {
       @colony.food == old @colony.food
+        and estate.same_temperatures(@estate.bands, old @estate.bands)
     } else {
-      @past.size == old @past.size + 1 and ate_and_harvested(old self, self)
+      @past.size == old @past.size + 1
+        and @estate.bands == climate.after_a_year(old @estate.bands)
+        and ate_and_harvested(old self, self)
     }
   }
   // Whatever the rule for a crop, a colony with no farms gains no food.
@@ -66,6 +70,7 @@ pub fn Game.new(world: World) -> Game {
   claim result.estate.world == world and result.past.is_empty()
   claim result.colony.awake == 12 and result.colony.food == 120
   claim result.estate.farms.all(count => count == 0)
+  claim result.estate.bands.all(band => climate.is_abandoned_ice(band))
 
   Game { estate: Estate(world), colony: Colony(world.colonists, first_food) }
 }
@@ -100,6 +105,16 @@ pub fn Game.apply(edit self, order: Order) -> Bool {
     @estate.bands == climate.after_a_year(old @estate.bands)
   } else {
     estate.same_temperatures(@estate.bands, old @estate.bands)
+  }
+
+  // Within a year, aid and farms change only where an order says, and only by what it names.
+  claim if result {
+    match order {
+      :add(item, at) => estate.differs_only_by(old @estate, @estate, 1, item, at)
+      :remove(item, at) => estate.differs_only_by(old @estate, @estate, -1, item, at)
+      :wake(_) => identical(@estate, old @estate)
+      :end_year => true
+    }
   }
 
   if @outcome() is not none { return false }
@@ -142,7 +157,53 @@ fn Game.end_year(edit self) {
 
 // An order that's refused is skipped, so no saved list can make a game that breaks the rules.
 pub fn replay(world: World, orders: [Order]) -> Game {
+  claim identical(result, spec_replay(world, orders)) and result.estate.world == world
+
+  // No band has anything on it that the player didn't order for that band.
+  claim every item: Item {
+    every at: Latitude {
+      result.estate.count(item, at) <= orders.count(order => order == :add(item, at))
+    }
+  }
+
+  // No scripted thaw: until the player orders some aid, no year and no world brings one.
+  claim if not orders.any(order => adds_aid(order)) {
+    result.estate.bands.all(band => band.temperature <= -2000)
+  }
+
   var game = Game(world)
-  for order in orders { _ = game.apply(order) }
+  for given, order in orders {
+    invariant identical(game, spec_replay(world, orders[..given]))
+    invariant every item: Item {
+      every at: Latitude {
+        game.estate.count(item, at) <= orders[..given].count(it => it == :add(item, at))
+      }
+    }
+
+    invariant if not orders[..given].any(it => adds_aid(it)) {
+      game.estate.bands.all(band => climate.is_abandoned_ice(band))
+    }
+
+    proof if game.estate.bands.all(band => climate.is_abandoned_ice(band)) {
+      climate.ice_never_thaws_by_itself(game.estate.bands)
+    }
+
+    _ = game.apply(order)
+  }
+
+  game
+}
+
+spec fn adds_aid(order: Order) -> Bool { order is :add(:dust | :mirror | :greenhouse, _) }
+
+// Nothing happens in a game but its orders, each in its turn.
+pub spec fn spec_replay(world: World, orders: [Order]) -> Game {
+  last = orders.last() else return Game(world)
+  after_order(spec_replay(world, orders[..orders.size - 1]), last)
+}
+
+pub fn after_order(start: Game, order: Order) -> Game {
+  var game = copy start
+  _ = game.apply(order)
   game
 }

@@ -43,7 +43,7 @@ pub fn World.plots(self, latitude: Latitude) -> Plots { plots_on(self)[Int(latit
 // The bands as the first crew finds them. They've warmed from the cold of the long night as far as
 // the sun alone can take them.
 pub fn World.bands_at_dawn(self) -> List<Band> {
-  claim result.size == band_count
+  claim result.size == band_count and result.all(band => climate.is_abandoned_ice(band))
 
   var bands = Latitude.all.map(latitude => Band {
     sunlight: latitude.sunlight * @sun_percent / 100,
@@ -51,8 +51,9 @@ pub fn World.bands_at_dawn(self) -> List<Band> {
   })
 
   for _ in 0..40 {
-    invariant bands.size == band_count
+    invariant bands.size == band_count and bands.all(band => climate.is_abandoned_ice(band))
 
+    proof climate.ice_never_thaws_by_itself(bands)
     bands = climate.after_a_year(bands)
   }
 
