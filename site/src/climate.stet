@@ -134,6 +134,20 @@ spec fn spec_temperature(bands: [Band], at: Int) -> Int {
   now + (absorbed - lost + 5 * (north + south - 2 * now)).floor_div(100)
 }
 
+// The bands after some years in which nothing is added or taken away.
+pub spec fn after_years(bands: [Band], years: Int) -> [Band] {
+  require bands.size <= Size.max_items()
+  claim result.size == bands.size
+
+  if years <= 0 { bands } else { after_a_year(after_years(bands, years - 1)) }
+}
+
+pub proof fn waiting_adds_no_aid(bands: [Band], years: Size, at: Size) {
+  require at < bands.size and bands[at].aid == Aid {}
+  claim after_years(bands, years)[at].aid == Aid {}
+    and after_years(bands, years)[at].sunlight == bands[at].sunlight
+}
+
 pub fn without_aid(bands: [Band]) -> List<Band> {
   claim result.size == bands.size
   claim every at, band in result { band == Band { ..bands[at], aid: Aid {} } }
@@ -152,7 +166,7 @@ pub proof fn ice_never_thaws_by_itself(bands: [Band]) {
   claim after_a_year(bands).all(band => is_abandoned_ice(band))
 }
 
-spec fn is_no_warmer(a: Band, b: Band) -> Bool {
+pub spec fn is_no_warmer(a: Band, b: Band) -> Bool {
   a.sunlight == b.sunlight
     and a.temperature <= b.temperature
     and a.aid.mirrors <= b.aid.mirrors
@@ -168,6 +182,26 @@ pub proof fn aid_never_cools(less: [Band], more: [Band], at: Size) {
   claim is_no_warmer(after_a_year(less)[at], after_a_year(more)[at])
 
   darker_absorbs_more(less[at], more[at])
+}
+
+pub spec fn is_nowhere_warmer(a: [Band], b: [Band]) -> Bool {
+  a.size == b.size and every at in 0..a.size { is_no_warmer(a[at], b[at]) }
+}
+
+// Nor does it backfire later.
+pub proof fn aid_never_cools_later(less: [Band], more: [Band], years: Size) {
+  require is_nowhere_warmer(less, more)
+  claim is_nowhere_warmer(after_years(less, years), after_years(more, years))
+
+  if years > 0 {
+    aid_never_cools_later(less, more, years - 1)
+    (colder, warmer) = (after_years(less, years - 1), after_years(more, years - 1))
+    prove every at in 0..less.size {
+      is_no_warmer(after_a_year(colder)[at], after_a_year(warmer)[at])
+    } by {
+      aid_never_cools(colder, warmer, at)
+    }
+  }
 }
 
 proof fn darker_absorbs_more(a: Band, b: Band) {

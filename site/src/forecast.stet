@@ -3,6 +3,7 @@ import ./climate { Band, Temperature, thaw_point }
 import ./colony { Colony }
 import ./estate { Estate }
 import ./farming { flood_point }
+import ./game { Game, Order }
 
 // How far the chart and its warnings look ahead.
 pub const horizon = 10
@@ -16,10 +17,18 @@ pub type Future = List<List<Band>>
 pub fn as_it_stands(bands: [Band], years: Size) -> Future {
   claim result.size == years + 1 and result[0] == bands
   claim every year in 0..years { result[year + 1] == climate.after_a_year(result[year]) }
+  claim every year, later in result { later == climate.after_years(bands, year) }
 
   var future: Future = [bands]
   for year in 0..years { future.push(climate.after_a_year(future[year])) }
   future
+}
+
+// A band's temperature some years after all the planet's aid is taken away.
+pub spec fn abandoned(bands: [Band], at: Int, years: Int) -> Int {
+  require 0 <= at < bands.size
+
+  climate.after_years(climate.without_aid(bands), years)[at].temperature
 }
 
 pub fn unaided(bands: [Band]) -> Future { as_it_stands(climate.without_aid(bands), century) }
@@ -88,8 +97,57 @@ pub fn outlook(temperatures: [Int]) -> Outlook {
 
 // For each band, whether it's thawed and would stay so with no aid anywhere on the planet.
 pub fn holds_unaided(bands: [Band]) -> List<Bool> {
+  claim result.size == bands.size
+  claim every at, holds in result {
+    holds == every years in 0..=100 { abandoned(bands, at, years) >= 0 }
+  }
+
   future = unaided(bands)
   List.filled_by(bands.size, at => track(future, at).all(temperature => temperature >= thaw_point))
+}
+
+// A player can rely on "Holds unaided": whatever is ordered after it's said, that band is thawed
+// for the rest of the game.
+pub proof fn what_holds_never_freezes(start: Game, orders: [Order], at: Size) {
+  require at < start.estate.bands.size and holds_unaided(start.estate.bands)[at]
+  claim if played_on(start, orders) returns later { later.estate.bands[at].temperature >= 0 }
+}
+
+// No way of playing leaves a band colder than taking all the aid away would.
+fn played_on(start: Game, orders: [Order]) -> Game {
+  spec bands = start.estate.bands
+  spec first = start.past.size
+  claim is_above_abandoned(result.estate.bands, bands, result.past.size - first)
+
+  var played = copy start
+  for order in orders {
+    invariant is_above_abandoned(played.estate.bands, bands, played.past.size - first)
+
+    proof stays_above_abandoned(played.estate.bands, bands, played.past.size - first)
+    _ = played.apply(order)
+  }
+
+  played
+}
+
+spec fn is_above_abandoned(now: [Band], start: [Band], years: Int) -> Bool {
+  years >= 0 and now.size == start.size and every at in 0..now.size {
+    now[at].temperature >= abandoned(start, at, years) and now[at].sunlight == start[at].sunlight
+  }
+}
+
+proof fn stays_above_abandoned(now: [Band], start: [Band], years: Size) {
+  require is_above_abandoned(now, start, years)
+  claim is_above_abandoned(climate.after_a_year(now), start, years + 1)
+
+  floor = climate.after_years(climate.without_aid(start), years)
+  prove every at in 0..now.size {
+    floor[at].aid == climate.Aid {} and floor[at].sunlight == start[at].sunlight
+  } by {
+    climate.waiting_adds_no_aid(climate.without_aid(start), years, at)
+  }
+
+  climate.aid_never_cools_later(floor, now, 1)
 }
 
 // The lowest temperature from which a band would end up thawed with no aid anywhere, starting with
