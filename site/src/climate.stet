@@ -26,8 +26,10 @@ const exchange_per_degree = watt / 2
 // A year of this much surplus heat warms a band by one degree.
 const heat_per_degree = 10 * watt
 
+pub const coldest = -75 * degree
+
 // Nothing clamps a temperature to this range. It's proved that the balance can't leave it.
-pub type Temperature = Int where -75 * degree <= it <= 90 * degree
+pub type Temperature = Int where coldest <= it <= 90 * degree
 
 pub type Heat = Int where -500 * watt <= it <= 500 * watt
 

@@ -151,22 +151,86 @@ proof fn stays_above_abandoned(now: [Band], start: [Band], years: Size) {
 }
 
 // The lowest temperature from which a band would end up thawed with no aid anywhere, starting with
-// its neighbors as they are. It's none if even a band at the edge of flooding would freeze again.
+// its neighbors as they are. It's none if the band would freeze again from where it is, and from
+// anywhere short of a flood.
 pub fn tipping_point(bands: [Band], at: Size) -> Temperature? {
-  if not ends_thawed(bands, at, flood_point) { return none }
-  var too_cold: Temperature = -75 * climate.degree, warm_enough: Temperature = flood_point
+  require at < bands.size
+  claim if result is some(point) {
+    every from: Temperature {
+      (abandoned(starting_from(bands, at, from), at, 100) >= 0) == (from >= point)
+    }
+  }
+
+  claim (result is none) == every from: Temperature {
+    if from <= max(2200, bands[at].temperature) {
+      abandoned(starting_from(bands, at, from), at, 100) < 0
+    }
+  }
+
+  // A flooded band can hold by thawing a neighbor that it couldn't thaw if it were cooler.
+  var warm_enough: Temperature = max(flood_point, bands[at].temperature)
+  proof warmer_ends_warmer(bands, at, warm_enough)
+  if not ends_thawed(bands, at, warm_enough) { return none }
+  var too_cold = climate.coldest - 1
   while warm_enough - too_cold > 1 {
-    middle = (too_cold + warm_enough) / 2
+    invariant climate.coldest - 1 <= too_cold < warm_enough
+    invariant abandoned(starting_from(bands, at, warm_enough), at, 100) >= 0
+    invariant too_cold < climate.coldest
+      or abandoned(starting_from(bands, at, too_cold), at, 100) < 0
+
+    middle = too_cold + (warm_enough - too_cold) / 2
     if ends_thawed(bands, at, middle) { warm_enough = middle } else { too_cold = middle }
   }
 
+  proof warmer_ends_warmer(bands, at, warm_enough)
+  proof if too_cold >= climate.coldest { warmer_ends_warmer(bands, at, too_cold) }
   warm_enough
 }
 
 fn ends_thawed(bands: [Band], at: Size, from: Temperature) -> Bool {
+  require at < bands.size
+  claim result == (abandoned(starting_from(bands, at, from), at, 100) >= 0)
+
+  unaided(starting_from(bands, at, from))[century][at].temperature >= thaw_point
+}
+
+fn starting_from(bands: [Band], at: Size, temperature: Temperature) -> List<Band> {
+  require at < bands.size
+  claim result.size == bands.size
+  claim every i, band in result {
+    band == if i == at { Band { ..bands[i], temperature } } else { bands[i] }
+  }
+
   var start: List<Band> = bands
-  start[at].temperature = from
-  unaided(start)[century][at].temperature >= thaw_point
+  start[at].temperature = temperature
+  start
+}
+
+// This is why there's just one tipping point, and why halving finds it.
+proof fn warmer_ends_warmer(bands: [Band], at: Size, from: Temperature) {
+  require at < bands.size
+
+  spec end = abandoned(starting_from(bands, at, from), at, 100)
+  claim every other: Temperature {
+    other_end = abandoned(starting_from(bands, at, other), at, 100)
+    if other <= from { other_end <= end } else { other_end >= end }
+  } by {
+    climate.aid_never_cools_later(
+      climate.without_aid(starting_from(bands, at, min(from, other))),
+      climate.without_aid(starting_from(bands, at, max(from, other))),
+      100,
+    )
+  }
+}
+
+// The chart never contradicts the list of bands: one that holds is at or past its tipping point.
+pub proof fn what_holds_has_tipped(bands: [Band], at: Size) {
+  require at < bands.size and holds_unaided(bands)[at]
+  claim if tipping_point(bands, at) returns found {
+    found is some(point) and point <= bands[at].temperature
+  }
+
+  prove starting_from(bands, at, bands[at].temperature) == bands
 }
 
 pub fn next_harvest(now: Estate) -> Size {

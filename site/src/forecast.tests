@@ -1,5 +1,5 @@
 import ./game { Game }
-import ./helpers { orders_in, winning_plan }
+import ./helpers { first_years, orders_in, winning_plan }
 import ./worlds { World }
 
 // A game from partway through a real one, even from the middle of a year.
@@ -57,6 +57,23 @@ test "the plains have a tipping point only once their tropic has thawed" {
   expect tipping_point(bands, 2) is none
   bands[3].temperature = 1000
   expect tipping_point(bands, 2) is not none
+}
+
+// The North Plains hold here because they're hot enough to tip the tropic beside them.
+test "a flooded band that holds unaided has a tipping point, though it's above the flood" {
+  plan = """
+    -3m3
+    .
+    +5d2 +5m2 +2g3 +2g2
+    +1g2 +1d2
+    .
+    +1g3
+    +1g2
+    +4m3 +1g3 +1d3
+    """
+  bands = game.replay(:hibernia, orders_in(first_years(:hibernia, 10) + "\n" + plan)).estate.bands
+  expect bands[2].temperature == 3016 and holds_unaided(bands)[2]
+  expect tipping_point(bands, 2) is some(2201..=3016)
 }
 
 test "a band that's thawed only by its aid doesn't hold" {
