@@ -5,8 +5,7 @@ import ./worlds { World }
 fn advice_after(plan: Str, world: World = :hibernia) -> Advice {
   orders = orders_in(plan)
   played = game.replay(world, orders[..orders.size - 1])
-  future = forecast.as_it_stands(played.estate.bands, forecast.horizon)
-  advise(played, Latitude.all.map(at => forecast.outlook(forecast.track(future, Int(at)))))
+  advise(played, forecast.outlooks(played.estate.bands))
 }
 
 fn advice_in_year(year: Size, orders: Str = ".") -> Text {

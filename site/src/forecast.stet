@@ -35,6 +35,11 @@ pub fn unaided(bands: [Band]) -> Future { as_it_stands(climate.without_aid(bands
 
 // What happens if the player replaces the dust that's buried each year.
 pub fn with_dust_kept_up(bands: [Band], years: Size) -> Future {
+  claim result.size == years + 1 and result[0] == bands
+  claim every year in 0..years {
+    is_dusted_again(result[year + 1], climate.after_a_year(result[year]), bands)
+  }
+
   var future: Future = [bands]
   for year in 0..years {
     var next = climate.after_a_year(future[year])
@@ -45,8 +50,16 @@ pub fn with_dust_kept_up(bands: [Band], years: Size) -> Future {
   future
 }
 
+spec fn is_dusted_again(dusted: [Band], buried: [Band], first: [Band]) -> Bool {
+  dusted.size == buried.size == first.size
+    and every at, band in dusted { band == Band { ..buried[at], aid: first[at].aid } }
+}
+
 // One band's temperatures through a future.
 pub fn track(future: [List<Band>], at: Size) -> List<Int> {
+  claim result.size == future.size
+  claim every year, temperature in result { temperature == future[year][at].temperature }
+
   future.map(bands => Int(bands[at].temperature))
 }
 
@@ -93,6 +106,41 @@ pub fn outlook(temperatures: [Int]) -> Outlook {
     floods: first_rise(temperatures, flood_point),
     drains: first_fall(temperatures, flood_point),
   }
+}
+
+// A band's temperature some years from now, if nothing is added or taken away.
+pub spec fn left_alone(bands: [Band], at: Int, years: Int) -> Int {
+  require 0 <= at < bands.size
+
+  climate.after_years(bands, years)[at].temperature
+}
+
+// Each turn is given for the first of the next ten years in which this very band takes it, and is
+// none only if there's no such year.
+pub spec fn is_outlook_of(outlook: Outlook, bands: [Band], at: Int) -> Bool {
+  require 0 <= at < bands.size
+
+  is_first_turn(outlook.thaws, bands, at, 0, true)
+    and is_first_turn(outlook.refreezes, bands, at, 0, false)
+    and is_first_turn(outlook.floods, bands, at, 2200, true)
+    and is_first_turn(outlook.drains, bands, at, 2200, false)
+}
+
+spec fn is_first_turn(told: Int?, bands: [Band], at: Int, level: Int, is_rise: Bool) -> Bool {
+  require 0 <= at < bands.size
+
+  told is none | some(1..=10) and every year in 1..=(told else 10) {
+    (was, now) = (left_alone(bands, at, year - 1), left_alone(bands, at, year))
+    (told == year) == if is_rise { was < level <= now } else { now < level <= was }
+  }
+}
+
+// The outlook of each band, from north to south.
+pub fn outlooks(bands: [Band]) -> List<Outlook> {
+  claim result.size == bands.size and every at, told in result { is_outlook_of(told, bands, at) }
+
+  future = as_it_stands(bands, horizon)
+  List.filled_by(bands.size, at => outlook(track(future, at)))
 }
 
 // For each band, whether it's thawed and would stay so with no aid anywhere on the planet.

@@ -18,6 +18,47 @@ pub data Plot {
 }
 
 pub fn Plot.new(played: Game, at: Latitude) -> Plot {
+  // Every line, warning and mark on the chart is the chosen band's own.
+  spec now = played.estate.bands
+  claim result.year == played.past.size + 1 and result.past.size == min(played.past.size, 8) + 1
+  claim every i, temperature in result.past {
+    year = result.first_year() + i
+    temperature
+      == if year == result.year {
+        now[Int(at)].temperature
+      } else {
+        played.past[year - 1].bands[Int(at)].temperature
+      }
+  }
+
+  claim result.as_it_stands.size == 11
+  claim every years, temperature in result.as_it_stands {
+    temperature == forecast.left_alone(now, Int(at), years)
+  }
+
+  claim forecast.is_outlook_of(result.outlook(), now, Int(at))
+  claim if result.unaided is some(line) {
+    line.size == 11 and every years, temperature in line {
+      temperature == forecast.abandoned(now, Int(at), years)
+    }
+  }
+
+  claim (result.unaided is none) == every years, temperature in result.as_it_stands {
+    (temperature - forecast.abandoned(now, Int(at), years)).abs() < 100
+  }
+
+  claim if result.with_dust_kept_up is some(line) {
+    line == track(forecast.with_dust_kept_up(now, 10), Int(at))
+  }
+
+  claim result.tipping_point == forecast.tipping_point(now, Int(at)).map(point => Int(point))
+
+  // A band that can be farmed gets a warning if, and only if, it's about to be lost.
+  claim if 0 <= now[Int(at)].temperature < 2200 {
+    (result.outlook().floods is none and result.outlook().refreezes is none)
+      == every years in 0..=10 { 0 <= forecast.left_alone(now, Int(at), years) < 2200 }
+  }
+
   (bands, index) = (played.estate.bands, Int(at))
   remembered = played.past[max(played.past.size - years_remembered, 0)..]
   as_it_stands = track(forecast.as_it_stands(bands, horizon), index)
@@ -35,6 +76,10 @@ pub fn Plot.new(played: Game, at: Latitude) -> Plot {
 }
 
 fn if_apart(line: [Int], other: [Int]) -> List<Int>? {
+  require line.size == other.size
+  claim result is none or result == line
+  claim (result is none) == every year in 0..line.size { -100 < line[year] - other[year] < 100 }
+
   is_apart = any year in 0..line.size { (line[year] - other[year]).abs() >= degree }
   if is_apart { line } else { none }
 }
