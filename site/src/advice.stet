@@ -13,6 +13,19 @@ const years_of_notice = 3
 pub data Advice { text: Text, about: Latitude? = none, is_urgent: Bool = false }
 
 pub fn advise(played: Game, outlooks: [Outlook]) -> Advice {
+  // While a game is on, a band that's about to be lost is the advice, and none is lost sooner.
+  claim if played.outcome() is none {
+    every at: Latitude {
+      every years in 1..=3 {
+        if is_lost_in(played, outlooks, at, years) {
+          result.is_urgent
+            and result.about is some(named)
+            and any sooner in 1..=years { is_lost_in(played, outlooks, named, sooner) }
+        }
+      }
+    }
+  }
+
   match played.outcome() {
     some(:won) => return Advice {
       text: "You've won. Try for fewer years, or choose another world.",
@@ -30,6 +43,12 @@ pub fn advise(played: Game, outlooks: [Outlook]) -> Advice {
 
   has_thawed = played.estate.bands.any(band => band.temperature >= climate.thaw_point)
   if has_thawed { on_growing(played) } else { on_the_first_thaw(played, outlooks) }
+}
+
+spec fn is_lost_in(played: Game, outlooks: [Outlook], at: Latitude, years: Int) -> Bool {
+  Int(at) < outlooks.size
+    and 0 <= played.estate.bands[Int(at)].temperature < 2200
+    and (outlooks[Int(at)].floods == years or outlooks[Int(at)].refreezes == years)
 }
 
 // Of the bands that are about to be lost, the one that has least time.

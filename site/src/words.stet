@@ -51,10 +51,29 @@ pub data Status { text: Text, is_warning: Bool = false }
 
 // Says the next thing that will happen to a band, or else how it stands.
 pub fn status(temperature: climate.Temperature, outlook: Outlook, holds_unaided: Bool) -> Status {
+  spec is_farmable = 0 <= temperature < 2200
+  spec is_in_danger = outlook.floods is not none or outlook.refreezes is not none
+  claim result.is_warning == (temperature >= 2200 or (is_farmable and is_in_danger))
+  claim (result.text == "Holds unaided") == (is_farmable and holds_unaided and not is_in_danger)
+
+  // The warning is of whichever danger comes first.
+  claim if is_farmable
+      and outlook.floods is some(years)
+      and years <= (outlook.refreezes else years) {
+    result.text == "Floods {in_years(years)}"
+  }
+
+  claim if is_farmable
+      and outlook.refreezes is some(years)
+      and years < (outlook.floods else years + 1) {
+    result.text == "Refreezes {in_years(years)}"
+  }
+
   match farming.condition(temperature) {
     :flooded if outlook.drains is some(years) => warning("Drains {in_years(years)}")
     :flooded => warning("Flooded")
-    :thawed if outlook.floods is some(years) => warning("Floods {in_years(years)}")
+    :thawed if outlook.floods is some(years) and years <= (outlook.refreezes else years) =>
+      warning("Floods {in_years(years)}")
     :thawed if outlook.refreezes is some(years) => warning("Refreezes {in_years(years)}")
     :thawed => Status { text: if holds_unaided { "Holds unaided" } else { "Needs its aid" } }
     :frozen | :melting if outlook.thaws is some(years) => Status { text: "Thaws {in_years(years)}" }
