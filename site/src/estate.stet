@@ -37,6 +37,7 @@ pub type Estate {
 pub fn Estate.new(world: World) -> Estate {
   claim result.world == world and result.farms.all(count => count == 0)
   claim result.bands.all(band => climate.is_abandoned_ice(band))
+  claim result.credits == 120 and result.parked_mirrors == 0
 
   Estate {
     world,
@@ -69,6 +70,9 @@ pub fn Estate.limit(self, item: Item, at: Latitude) -> Size {
 }
 
 pub fn Estate.price(self, item: Item) -> Int {
+  // Nothing is free but aiming a mirror that's been paid for.
+  claim if item == :mirror and @parked_mirrors > 0 { result == 0 } else { result > 0 }
+
   match item {
     :dust => dust_price
     :mirror if @parked_mirrors > 0 => 0

@@ -58,17 +58,33 @@ pub type Game {
   claim every method {
     if (old @estate.farms).all(count => count == 0) { @colony.food <= old @colony.food }
   }
+  // The logbook is only added to.
+  claim every method { @past[..old @past.size] == old @past }
+  // `full_harvests` is the length of the latest run of years that fed everyone.
+  claim @full_harvests <= @past.size
+  claim every year in max(@past.size - @full_harvests - 1, 0)..@past.size {
+    fed_everyone(@past[year], @estate.world) == (year >= @past.size - @full_harvests)
+  }
+
+spec fn fed_everyone(year: YearRecord, world: World) -> Bool {
+  year.workers == world.colonists and year.harvest >= world.colonists
+}
 
 spec fn ate_and_harvested(was: Game, now: Game) -> Bool {
   eaten = min(was.colony.awake, was.colony.food)
   harvest = estate.spec_harvest(was.estate.farms, now.estate.bands)
   now.colony.food == was.colony.food - eaten + harvest
     and estate.only_floods_took_farms(was.estate, now.estate)
+    and now.past.last() is some(record)
+    and record.bands == was.estate.bands
+    and record.workers == eaten
+    and record.harvest == harvest
 }
 
 pub fn Game.new(world: World) -> Game {
   claim result.estate.world == world and result.past.is_empty()
   claim result.colony.awake == 12 and result.colony.food == 120
+  claim result.estate.credits == 120 and result.estate.parked_mirrors == 0
   claim result.estate.farms.all(count => count == 0)
   claim result.estate.bands.all(band => climate.is_abandoned_ice(band))
 
@@ -78,6 +94,12 @@ pub fn Game.new(world: World) -> Game {
 pub fn Game.year(self) -> Int { @past.size + 1 }
 
 pub fn Game.outcome(self) -> Outcome? {
+  spec is_won = @past.size >= 3
+    and every year in @past.size - 3..@past.size { fed_everyone(@past[year], @estate.world) }
+  claim (result == some(:won)) == is_won
+  claim (result == some(:all_asleep)) == (not is_won and @colony.awake == 0)
+  claim (result is none) == (not is_won and @colony.awake > 0 and @past.size < 40)
+
   if @full_harvests >= harvests_to_win { return :won }
   if @colony.awake == 0 { return :all_asleep }
   if @past.size >= last_year { :out_of_time } else { none }
@@ -117,6 +139,31 @@ pub fn Game.apply(edit self, order: Order) -> Bool {
     }
   }
 
+  // Credits come only from wages and scrap, and a mirror is parked only by the order to park it.
+  claim if result {
+    @estate.credits == old @estate.credits + spec_income(old self, order)
+  }
+
+  claim if result {
+    @estate.parked_mirrors == match order {
+      :add(:mirror, _) => max(old @estate.parked_mirrors - 1, 0)
+      :remove(:mirror, _) => old @estate.parked_mirrors + 1
+      else => old @estate.parked_mirrors
+    }
+  }
+
+  // No buying and selling within a year makes the colony richer.
+  claim if order != :end_year { cash_value(@estate) <= cash_value(old @estate) }
+
+  // Only the order to wake them wakes anyone.
+  claim if result {
+    @colony.awake == match order {
+      :wake(count) => old @colony.awake + count
+      :end_year => min(old @colony.awake, old @colony.food)
+      else => old @colony.awake
+    }
+  }
+
   if @outcome() is not none { return false }
   match order {
     :add(item, at) => @estate.add(item, at)
@@ -127,6 +174,20 @@ pub fn Game.apply(edit self, order: Order) -> Bool {
       true
     }
   }
+}
+
+spec fn spec_income(was: Game, order: Order) -> Int {
+  match order {
+    :add(item, _) => -was.estate.price(item)
+    :remove(:greenhouse, _) => estate.greenhouse_refund
+    :end_year if was.colony.food >= was.colony.awake => 2 * was.colony.awake
+    else => 0
+  }
+}
+
+// The credits that there'd be if every greenhouse were sold.
+spec fn cash_value(owned: Estate) -> Int {
+  owned.credits + estate.greenhouse_refund * owned.bands.sum(band => band.aid.greenhouses)
 }
 
 // The workers eat from the stores first, since the harvest doesn't come until the year is over.
