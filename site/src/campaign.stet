@@ -3,19 +3,37 @@ import json { Json }
 import ./game { Game, Order }
 import ./worlds { World }
 
-pub data Campaign {
-  world: World = :hibernia,
-  orders: List<Order> = [],
+pub type Campaign {
+  pub readonly world: World = :hibernia,
+  pub readonly orders: List<Order> = [],
   // The fewest years in which each world has been won.
-  fastest_wins: Map<World, Int> = Map(),
+  pub readonly fastest_wins: Map<World, Int> = Map(),
 }
+  // Only `give` adds an order. Everything else can just drop the latest ones.
+  claim every method except [give] {
+    @orders.size <= old @orders.size and @orders == (old @orders)[..@orders.size]
+  }
+  claim every method except [start] { @world == old @world }
 
 pub Campaign is Json
 
-pub fn Campaign.game(self) -> Game { game.replay(@world, @orders) }
+pub fn Campaign.new() -> Campaign {
+  claim result.orders.is_empty()
+
+  Campaign {}
+}
+
+pub fn Campaign.game(self) -> Game {
+  claim identical(result, game.spec_replay(@world, @orders))
+
+  game.replay(@world, @orders)
+}
 
 // A refused order isn't kept, so that Undo always takes back something that happened.
 pub fn Campaign.give(edit self, order: Order) -> Bool {
+  claim if result { @orders == old @orders + [order] } else { identical(self, old self) }
+  claim result == is_allowed(game.spec_replay(@world, old @orders), order)
+
   var current = @game()
   if not current.apply(order) { return false }
   @orders.push(order)
@@ -27,12 +45,29 @@ pub fn Campaign.give(edit self, order: Order) -> Bool {
   true
 }
 
-pub fn Campaign.start(edit self, world: World) { (@world, @orders) = (world, []) }
+fn is_allowed(played: Game, order: Order) -> Bool {
+  var trial = copy played
+  trial.apply(order)
+}
 
-pub fn Campaign.undo(edit self) { @orders.pop() }
+pub fn Campaign.start(edit self, world: World) {
+  claim @world == world and @orders.is_empty()
+
+  (@world, @orders) = (world, [])
+}
+
+pub fn Campaign.undo(edit self) {
+  claim @orders.size == max(old @orders.size - 1, 0)
+
+  @orders.pop()
+}
 
 // Goes back to the start of the year that's `years` before this one, or of the first.
 pub fn Campaign.rewind(edit self, years: Size) {
+  claim @orders.count(order => order == :end_year)
+    == max((old @orders).count(order => order == :end_year) - years, 0)
+  claim @orders.last() is none | some(:end_year)
+
   years_kept = max(@orders.count(order => order == :end_year) - years, 0)
   var kept = 0, years_seen = 0
   while years_seen < years_kept {

@@ -1,9 +1,8 @@
 // Plans for tests to play. A plan has a line for each year. In it, "+2m4" adds two mirrors to band
 // 4, which is the equator, and "-1g3" removes a greenhouse from band 3. Dust is "d", a farm is "f",
 // "w6" wakes six sleepers, and "." does nothing.
-import json
+import json { Json }
 import test_tabs { BrowserTab }
-import ./campaign { Campaign }
 import ./estate { Item }
 import ./game { Order }
 import ./worlds { Latitude, World }
@@ -29,13 +28,17 @@ fn orders_in_word(word: Str) -> List<Order> {
   )
 }
 
+// A game as the browser keeps it.
+pub data SavedGame { world: World, orders: List<Order> }
+pub SavedGame is Json
+
 // Opens the page on a saved game. The globe is held still, which saves drawing it.
 pub fn open_game(world: World = :hibernia, plan: Str = "") -> BrowserTab {
   tab = test_tabs.open_blank_tab()
   tab.set_reduced_motion(true)
   tab.set_frame_rate(10)
   tab.visit("/")
-  tab.store(:local, "cold-planet.campaign", json.encode(Campaign {
+  tab.store(:local, "cold-planet.campaign", json.encode(SavedGame {
     world,
     orders: orders_in(plan),
   }))

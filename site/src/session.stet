@@ -7,7 +7,7 @@ import ./forecast
 import ./game { Order }
 import ./worlds { Latitude, World }
 
-live saved = storage.slot("cold-planet.campaign", Campaign {})
+live saved = storage.slot("cold-planet.campaign", Campaign())
 
 pub live current = @saved.value.game()
 pub live is_over = @current.outcome() is not none
