@@ -1,5 +1,6 @@
 import test_tabs { BrowserTab, css, wait }
 import ./helpers { first_years, open_game }
+import ./worlds { Latitude }
 
 with test_tabs
 
@@ -91,4 +92,39 @@ test "the other forecasts, the tipping point and the zones are drawn where they 
   (below, above) =
     (color_at(tab, (1, 13), (-40, 30), 7, 21.2), color_at(tab, (1, 13), (-40, 30), 7, 22.8))
   expect below.1 > below.0 + 50 and above.0 > above.1 + 50
+}
+
+// No two of these bands are alike, so a figure that's taken from the wrong one shows. The figures
+// come from a separate model of the README's formula.
+test "each band has its own forecast, warning and tipping point, in the list and on the chart" {
+  set_time_limit(120s)
+  tab = open_game(plan: first_years(:hibernia, 18) + "\n-6m7 -4g7")
+  cannot = "Can't hold unaided"
+  for at, (status, now, later, warning, tipping) in [
+    ("Frozen", "−46.5°", "−38.1°", "", cannot),
+    ("Floods in 2 years", "1.9°", "40.2°", " It floods in 2 years.", cannot),
+    ("Thaws this year", "−6.2°", "30.3°", " It floods in 4 years.", "Tipping point −3.8°"),
+    ("Floods in 3 years", "19.0°", "25.8°", " It floods in 3 years.", "Tipping point −5.1°"),
+    ("Holds unaided", "19.3°", "20.5°", "", "Tipping point −6.9°"),
+    ("Holds unaided", "18.9°", "19.5°", "", "Tipping point −6.3°"),
+    ("Holds unaided", "18.1°", "16.0°", "", "Tipping point −4.0°"),
+    ("Refreezes in 2 years", "5.4°", "−33.3°", " It refreezes in 2 years.", cannot),
+    ("Frozen", "−44.4°", "−47.1°", "", cannot),
+  ] {
+    name = Latitude.all[at].name
+    tab.click(css("#band-{name}"))
+    expect tab.texts(css("#band-{name} .outlook")) == [status]
+    expect tab.attribute(css("#chart"), "aria-label")
+      == "Temperature chart. It's {now} now, and {later} in 10 years.{warning}"
+    expect tab.texts(css("figcaption span")).last() == tipping
+  }
+
+  expect tab.texts(css(".band:has(.alarm) .name"))
+    == ["North Barrens", "North Tropic", "South Barrens"]
+
+  // A band that has yet to thaw is warned of its flood, and the next band that's chosen isn't.
+  tab.click(css("#band-north_plains"))
+  expect color_at(tab, (12, 30), (-40, 40), 24, 22.39) == red
+  tab.click(css("#band-equator"))
+  expect color_at(tab, (12, 30), (-20, 30), 24, 19.95) == amber
 }

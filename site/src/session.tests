@@ -1,0 +1,51 @@
+// The proofs start from the saved list of orders. These tests see that the page puts in that list
+// just what the player asked for.
+import json
+import test_tabs { BrowserTab, css }
+import ./helpers { SavedGame, first_years, open_game, orders_in }
+
+with test_tabs
+
+fn saved_orders(tab: BrowserTab) -> List<Order> {
+  text = tab.stored(:local, "cold-planet.campaign") else panic("a game is saved")
+  json.decode<SavedGame>(text).orders
+}
+
+test "each of the shop's buttons saves its own order, for the chosen band" {
+  set_time_limit(240s)
+
+  // The colony has saved up for twenty years.
+  plan = first_years(:hibernia, 7) + "\n.".repeat(20)
+  tab = open_game(plan: plan)
+  var expected = orders_in(plan)
+  for at in Latitude.all {
+    tab.click(css("#band-{at.name}"))
+    for button in [
+      "#dust .add",
+      "#mirror .add",
+      "#greenhouse .add",
+      "#mirror .remove",
+      "#greenhouse .remove",
+    ] {
+      tab.click(css(button))
+    }
+
+    expected.extend([
+      Order.add(:dust, at),
+      :add(:mirror, at),
+      :add(:greenhouse, at),
+      :remove(:mirror, at),
+      :remove(:greenhouse, at),
+    ])
+    expect saved_orders(tab) == expected
+  }
+}
+
+test "ending a year saves that order alone, in every year up to the last" {
+  set_time_limit(240s)
+  world = each(World.all)
+  plan = first_years(world, 7)
+  tab = open_game(world: world, plan: plan)
+  for _ in 7..40 { tab.press("e") }
+  expect saved_orders(tab) == orders_in(plan + "\n.".repeat(33))
+}
