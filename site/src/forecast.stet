@@ -282,8 +282,10 @@ pub proof fn what_holds_has_tipped(bands: [Band], at: Size) {
 }
 
 pub fn next_harvest(now: Estate) -> Size {
-  var estate = copy now
-  estate.pass_year()
+  claim result == estate.spec_harvest(now.farms, climate.after_a_year(now.bands))
+
+  var later = copy now
+  later.pass_year()
 }
 
 // How many years everyone is fed for, if `woken` more are woken now and nothing else is done. It's

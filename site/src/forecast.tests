@@ -1,12 +1,6 @@
-import ./game { Game }
-import ./helpers { first_years, orders_in, winning_plan }
+import ./game { Game, Order }
+import ./helpers { first_years, game_after, orders_in }
 import ./worlds { World }
-
-// A game from partway through a real one, even from the middle of a year.
-fn game_at(world: World, order_count: u8) -> Game {
-  orders = orders_in(winning_plan(world))
-  game.replay(world, orders[..min(Int(order_count), orders.size)])
-}
 
 fn with_equator_at(temperature: Temperature) -> List<Band> {
   var bands = World.hibernia.bands_at_dawn()
@@ -14,8 +8,8 @@ fn with_equator_at(temperature: Temperature) -> List<Band> {
   bands
 }
 
-test "what's forecast is what happens" (world: World, order_count: u8) {
-  var played = game_at(world, order_count)
+test "what's forecast is what happens" (world: World, order_count: u8, detour: List<Order>) {
+  var played = game_after(world, order_count, detour)
   future = as_it_stands(played.estate.bands, horizon)
   harvest = next_harvest(played.estate)
   fed_for = years_of_food(played.colony, played.estate) else horizon + 1
@@ -25,6 +19,22 @@ test "what's forecast is what happens" (world: World, order_count: u8) {
     expect played.estate.bands == future[year]
     if year == 1 { expect record.harvest == harvest }
     if year <= fed_for + 1 { expect (record.unfed > 0) == (year == fed_for + 1) }
+  }
+}
+
+test "the years of food that are promised for a waking are the years that it lasts" (
+  world: World,
+  order_count: u8,
+  detour: List<Order>,
+  count: u8,
+) {
+  var played = game_after(world, order_count, detour)
+  fed_for = years_of_food(played.colony, played.estate, woken: count) else horizon + 1
+  _ = played.apply(:wake(count))
+  for year in 1..=min(fed_for, horizon) + 1 {
+    if not played.apply(:end_year) { return }
+    record = played.past.last() else panic("a year has passed")
+    expect (record.unfed > 0) == (year == fed_for + 1)
   }
 }
 

@@ -4,7 +4,7 @@
 import json { Json }
 import test_tabs { BrowserTab }
 import ./estate { Item }
-import ./game { Order }
+import ./game { Game, Order }
 import ./worlds { Latitude, World }
 
 pub fn orders_in(plan: Str) -> List<Order> {
@@ -26,6 +26,12 @@ fn orders_in_word(word: Str) -> List<Order> {
     Int(word[1] - '0'),
     if word[0] == '+' { Order.add(item, at) } else { Order.remove(item, at) },
   )
+}
+
+// A game that follows a winning plan, even to the middle of a year, and then goes its own way.
+pub fn game_after(world: World, order_count: u8, detour: [Order]) -> Game {
+  orders = orders_in(winning_plan(world))
+  game.replay(world, orders[..min(Int(order_count), orders.size)] + detour)
 }
 
 // A game as the browser keeps it.

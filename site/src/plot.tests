@@ -1,4 +1,6 @@
-import ./helpers { orders_in }
+import ./game { Order }
+import ./helpers { game_after, orders_in }
+import ./worlds { World }
 
 test "each line is the chosen band's own, and starts from this year" {
   shown = Plot(game.replay(:hibernia, orders_in("+2m4 +5d4\n+1d4")), :equator)
@@ -8,4 +10,21 @@ test "each line is the chosen band's own, and starts from this year" {
 
   dusted = shown.with_dust_kept_up else []
   expect dusted[..2] == [-1374, -1152] and dusted[horizon] > 0
+}
+
+test "no line, warning or tipping point falls off the chart" (
+  world: World,
+  order_count: u8,
+  detour: List<Order>,
+  at: Latitude,
+) {
+  shown = Plot(game_after(world, order_count, detour), at)
+  frame = shown.frame(400.0, 200.0)
+  lines =
+    shown.past + shown.as_it_stands + (shown.with_dust_kept_up else []) + (shown.unaided else [])
+  for temperature in lines + [0, 2200, shown.tipping_point else 0] {
+    expect 8.0 <= frame.y(temperature) <= 180.0
+  }
+
+  expect (frame.x(shown.first_year()), frame.x(shown.year + horizon)) == (34.0, 392.0)
 }
