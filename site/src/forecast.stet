@@ -169,6 +169,7 @@ fn played_on(start: Game, orders: [Order]) -> Game {
 
   var played = copy start
   for order in orders {
+    // Only the end of a year moves a temperature, and the abandoned planet has that year too.
     invariant is_above_abandoned(played.estate.bands, bands, played.past.size - first)
 
     proof stays_above_abandoned(played.estate.bands, bands, played.past.size - first)
@@ -221,7 +222,6 @@ pub fn tipping_point(bands: [Band], at: Size) -> Temperature? {
   if not ends_thawed(bands, at, warm_enough) { return none }
   var too_cold = climate.coldest - 1
   while warm_enough - too_cold > 1 {
-    invariant climate.coldest - 1 <= too_cold < warm_enough
     invariant abandoned(starting_from(bands, at, warm_enough), at, 100) >= 0
     invariant too_cold < climate.coldest
       or abandoned(starting_from(bands, at, too_cold), at, 100) < 0

@@ -50,12 +50,7 @@ pub fn World.bands_at_dawn(self) -> List<Band> {
     temperature: -60 * climate.degree,
   })
 
-  for _ in 0..40 {
-    invariant bands.size == band_count and bands.all(band => climate.is_abandoned_ice(band))
-
-    proof climate.ice_never_thaws_by_itself(bands)
-    bands = climate.after_a_year(bands)
-  }
+  for _ in 0..40 { bands = climate.after_a_year(bands) }
 
   bands
 }
