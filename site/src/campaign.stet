@@ -45,6 +45,7 @@ pub fn Campaign.give(edit self, order: Order) -> Bool {
   true
 }
 
+// This is only for claims, which can't call a method that edits.
 fn is_allowed(played: Game, order: Order) -> Bool {
   var trial = copy played
   trial.apply(order)

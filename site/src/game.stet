@@ -129,6 +129,15 @@ pub fn Game.apply(edit self, order: Order) -> Bool {
     estate.same_temperatures(@estate.bands, old @estate.bands)
   }
 
+  // While a game is on, no fair purchase or removal is refused.
+  claim if order is :add(item, at) and old @outcome() is none {
+    result == (old @estate.obstacle(item, at) is none)
+  }
+
+  claim if order is :remove(item, at) and old @outcome() is none {
+    result == (item is :mirror | :greenhouse and old @estate.count(item, at) > 0)
+  }
+
   // Within a year, aid and farms change only where an order says, and only by what it names.
   claim if result {
     match order {
@@ -263,6 +272,7 @@ pub spec fn spec_replay(world: World, orders: [Order]) -> Game {
   after_order(spec_replay(world, orders[..orders.size - 1]), last)
 }
 
+// This is only for claims, which can't call a method that edits.
 pub fn after_order(start: Game, order: Order) -> Game {
   var game = copy start
   _ = game.apply(order)
