@@ -39,30 +39,78 @@ Where the brief was silent, these were decided:
 - Nobody dies, since the head count has to add up. Workers who get no ration go back to sleep, and
   nobody earns that year. The game is lost if they all do, or when year 40 ends without a win.
 - "Holds unaided" means that a band would stay thawed for a century with no aid on the whole planet.
+- A band's tipping point is the lowest temperature from which it would be thawed at the end of that
+  century, starting with its neighbors as they are. The chart says "Can't hold unaided" if that
+  would take more than both 22° and the band's own temperature.
 
 ## What's proved
 
 `stet prove` shows these for every possible game.
 
+**The colonists and their food**
+
 - Awake and sleeping colonists always add up to the world's original number.
 - While a game is on, sleepers wake when asked if, and only if, there are that many and the stores
-  hold a year's food for everyone who'd then be awake. Waking never leaves anyone hungry that year,
-  and nobody goes back to sleep while there's a ration for them.
+  hold a year's food for everyone who'd then be awake. Nobody wakes unasked. Waking never leaves
+  anyone hungry that year, and nobody goes back to sleep while there's a ration for them.
+- The stores start at 120 rations, and change only as a year ends: down by one for each worker fed,
+  and up by just what the farms grew under the rule above. A colony with no farms gains no food.
+- A game is won if, and only if, its last three years each had everyone awake and a harvest that was
+  enough for them. Otherwise it ends just when everyone is asleep, or year 40 is over.
+
+**The planet**
+
 - Temperatures change only as a year ends, and then just as the formula above says, in whole
   hundredths of a degree. Nothing clamps them, and they stay between −75° and 90°.
-- There's no scripted thaw: a planet that's all at −20° or colder, with no aid, stays so.
-- More aid or more warmth anywhere never leaves a band colder a year later.
-- Credits never go below zero, no band has more farms than plots, every mirror is aimed or parked,
-  and an order that's refused changes nothing.
-- The chart's main forecast runs the same climate as the game. If a band that can be farmed is going
-  to flood or freeze in a list of forecast temperatures, a warning is worked out. Picking out the
-  band's list, and showing the warning, are only tested.
+- Aid and farms come only from the player's orders. An order adds or removes one of the thing that
+  it names, on the band that it names. A year's end takes only a load of dust from each band, and a
+  farm from each that's flooded.
+- There's no scripted thaw. Every world starts with no aid and at −20° or colder, and stays that
+  cold in any game in which no dust, mirror or greenhouse is ordered.
+- More aid or more warmth anywhere never leaves a band colder, in that year or a later one.
+
+**The budget and the saved game**
+
+- Credits start at 120, and change only by a purchase, a greenhouse's sale or the wages above. They
+  never go below zero, and no buying and selling within a year makes a profit.
+- While a game is on, a purchase is allowed just when there's room and credit for it, and for a
+  farm, thawed and dry ground. An order that's refused changes nothing.
+- No band has more farms than plots, and every mirror is aimed or parked.
+- A game is its saved orders, taken in turn, and nothing else. Giving an order saves that one alone,
+  and only if it's allowed. Undo drops the last, and going back drops orders to the start of a year.
+
+**The forecasts**
+
+- A band is found to hold unaided if, and only if, it would stay thawed for a century with no aid
+  anywhere. Such a band stays thawed for the rest of the game, whatever the player orders.
+- From the tipping point or above, a band is thawed after a century with no aid, and from anywhere
+  below it, it isn't. A band that holds unaided always has a tipping point, and has reached it.
+- The chart's lines, warnings and tipping point are the chosen band's own, and its forecasts run the
+  same climate as the game. A warning gives the first year of the flood or the frost. A band that
+  can be farmed gets one if, and only if, it would be lost within ten years as things stand.
+- Given a farmable band's forecast, the list of bands warns of whichever danger comes first, and the
+  advice points at the band that will be lost soonest, if that's within three years.
+- The next harvest that's forecast is what the farms will grow if the year is ended now.
+
+### Where the proofs stop
+
+They run from a list of orders to the figures that are worked out for the page. None covers the
+views, session.stet, the canvases or the browser's storage. So it's only tested that a click gives
+the right order, that a view asks about the right band, and that the answer is drawn.
+
+They're about calls that return, and only the climate is proved never to panic. Elsewhere, an index
+or a sum that isn't proved safe is checked as the page runs. `stet prove` assumes that four
+functions return where claims call them. Each only repeats work that the game itself does there.
 
 ## What's only tested
 
-Harvests, prices and wages, winning and losing, the tipping point and "Holds unaided", the food
-forecast, the advice and the news, saving and undoing, and all that the page shows. Tests play each
-world to a win, and read back the page's figures and pixels of the globe and the chart. The domes
+Each world's sunlight, plots and colonists, the prices, how many years the food will last, the
+records of wins, the goals, the news, the advice's words and its other tips, the chart's scale, when
+its dust line is left out, and all that the page shows.
+
+Tests play each world to a win. In the page, they read back what's saved after buying aid on every
+band and after ending years up to the fortieth on every world. They also read back the page's
+figures, each band's warnings and tipping point, and pixels of the globe and the chart. The domes
 and town lights on the globe have only been looked at.
 
 ## The code
