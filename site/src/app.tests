@@ -23,6 +23,18 @@ test "years pass, outlast a reload, and can be taken back" {
   expect tab.is_visible("Hibernia · Year 2 of 40")
 }
 
+test "going back a year can be undone, even after a reload" {
+  set_time_limit(120s)
+  tab = open_game(plan: first_years(:hibernia, 12))
+  tab.press("m")
+  tab.click("Back a year")
+  expect tab.texts(css("#year")) == ["Hibernia · Year 12 of 40"]
+  tab.reload()
+  tab.click("Undo")
+  expect tab.texts(css("#year")) == ["Hibernia · Year 13 of 40"]
+  expect tab.texts(css("#mirror .count")) == ["1/6"]
+}
+
 test "the briefing greets a first visit, and not a second" {
   set_time_limit(120s)
   tab = open_tab("/")

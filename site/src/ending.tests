@@ -39,6 +39,15 @@ test "a lost game takes no more orders, but can be wound back and lost again" {
   expect tab.is_visible("Hibernia · Year 1 of 40") and not tab.is_visible("Look at the planet")
 }
 
+test "going back from an ending can be undone, even from the first year" {
+  set_time_limit(120s)
+  tab = open_game(plan: "w108\n.")
+  tab.click("Go back 5 years")
+  tab.press("ctrl+z")
+  expect tab.texts(css("#year")) == ["Hibernia · After 2 years"]
+  expect tab.is_visible("The last worker has gone back to sleep")
+}
+
 test "canceling the choice of a world keeps the game" {
   set_time_limit(120s)
   tab = open_game(plan: ".")
