@@ -14,8 +14,24 @@ pub type Campaign {
     @orders.size <= old @orders.size and @orders == (old @orders)[..@orders.size]
   }
   claim every method except [start] { @world == old @world }
+  // Undo takes back anything but a new game, and leaves what came before that to be undone next.
+  claim every method except [start, undo] {
+    identical(self, old self) or is_same_game(after_undo(self), old self)
+  }
 
 pub Campaign is Json
+
+// A record of a win stands, even if the win is undone.
+spec fn is_same_game(a: Campaign, b: Campaign) -> Bool {
+  identical(a, Campaign { ..b, fastest_wins: a.fastest_wins })
+}
+
+// This is only for claims, which can't call a method that edits.
+fn after_undo(before: Campaign) -> Campaign {
+  var campaign = copy before
+  campaign.undo()
+  campaign
+}
 
 pub fn Campaign.new() -> Campaign {
   claim result.orders.is_empty()
