@@ -7,8 +7,8 @@ people, and move your mirrors on before they flood it. You win when everyone is 
 harvests in a row have been enough for them all.
 
 The chart forecasts ten years for the chosen band, and warns of floods and refreezing. There are
-three worlds and no chance. Anything but a new game can be undone, and the game is kept in the
-browser. Help lists the keys.
+three worlds and no chance. Undo takes back an order or a step back in time, though not a new game.
+The game is kept in the browser, and Help lists the keys.
 
     stet run --watch    # serves it at http://127.0.0.1:8080
     stet test           # needs Node 22.15 or later, and Chromium
@@ -77,7 +77,8 @@ Where the brief was silent, these were decided:
   farm, thawed and dry ground. An order that's refused changes nothing.
 - No band has more farms than plots, and every mirror is aimed or parked.
 - A game is its saved orders, taken in turn, and nothing else. Giving an order saves that one alone,
-  and only if it's allowed. Undo drops the last, and going back drops orders to the start of a year.
+  and only if it's allowed. Going back drops orders to the start of a year.
+- Undo puts the game back just as it was before the latest order or going back, and can be repeated.
 
 **The forecasts**
 
@@ -129,5 +130,5 @@ A saved game is a list of orders that's replayed, so changing a rule's numbers c
 
 The page uses Stet's look, icons, dialogs, toasts, tooltips and shortcuts, and extra/data_table for
 the logbook. The list of bands isn't a data table, since its rows are buttons that have to stay level
-with the globe's stripes. extra/undo isn't needed, since undoing is dropping the last order. The
+with the globe's stripes. extra/undo isn't needed, since the saved orders are the history. The
 terrain has its own noise, because extra/perlin took over a second to make a map in a browser.

@@ -3,14 +3,19 @@ import json { Json }
 import ./game { Game, Order }
 import ./worlds { World }
 
+// A time that the player went back. Undo comes to it once the orders given since have been undone.
+data Rewind { dropped: List<Order>, orders_since: Size = 0 }
+Rewind is Json
+
 pub type Campaign {
   pub readonly world: World = :hibernia,
   pub readonly orders: List<Order> = [],
   // The fewest years in which each world has been won.
   pub readonly fastest_wins: Map<World, Int> = Map(),
+  rewinds: List<Rewind> = [],
 }
-  // Only `give` adds an order. Everything else can just drop the latest ones.
-  claim every method except [give] {
+  // Only `give` adds an order, and `undo` puts some back. Anything else can just drop the latest.
+  claim every method except [give, undo] {
     @orders.size <= old @orders.size and @orders == (old @orders)[..@orders.size]
   }
   claim every method except [start] { @world == old @world }
@@ -34,7 +39,7 @@ fn after_undo(before: Campaign) -> Campaign {
 }
 
 pub fn Campaign.new() -> Campaign {
-  claim result.orders.is_empty()
+  claim not result.can_undo()
 
   Campaign {}
 }
@@ -53,6 +58,7 @@ pub fn Campaign.give(edit self, order: Order) -> Bool {
   var current = @game()
   if not current.apply(order) { return false }
   @orders.push(order)
+  if edit @rewinds.last() is some(latest) { latest.orders_since += 1 }
   if current.outcome() == some(:won) {
     years = current.past.size
     @fastest_wins[@world] = min(years, @fastest_wins.get(@world) else years)
@@ -68,13 +74,32 @@ fn is_allowed(played: Game, order: Order) -> Bool {
 }
 
 pub fn Campaign.start(edit self, world: World) {
-  claim @world == world and @orders.is_empty()
+  claim @world == world and not @can_undo()
 
-  (@world, @orders) = (world, [])
+  (@world, @orders, @rewinds) = (world, [], [])
+}
+
+pub fn Campaign.can_undo(self) -> Bool {
+  claim result == (@orders.size > 0 or @rewinds.size > 0)
+
+  not (@orders.is_empty() and @rewinds.is_empty())
 }
 
 pub fn Campaign.undo(edit self) {
-  claim @orders.size == max(old @orders.size - 1, 0)
+  claim @orders == match (old @rewinds).last() {
+    some(latest) if latest.orders_since == 0 => old @orders + latest.dropped
+    else => (old @orders)[..max(old @orders.size - 1, 0)]
+  }
+
+  if edit @rewinds.last() is some(latest) {
+    if latest.orders_since == 0 {
+      @orders.extend(latest.dropped)
+      @rewinds.pop()
+      return
+    }
+
+    latest.orders_since -= 1
+  }
 
   @orders.pop()
 }
@@ -92,5 +117,7 @@ pub fn Campaign.rewind(edit self, years: Size) {
     kept += 1
   }
 
+  if kept == @orders.size { return }
+  @rewinds.push(Rewind { dropped: @orders[kept..] })
   @orders.truncate(kept)
 }

@@ -11,7 +11,7 @@ live saved = storage.slot("cold-planet.campaign", Campaign())
 
 pub live current = @saved.value.game()
 pub live is_over = @current.outcome() is not none
-pub live can_undo = not @saved.value.orders.is_empty()
+pub live can_undo = @saved.value.can_undo()
 pub live fastest_wins = @saved.value.fastest_wins
 
 pub var selected = Latitude.equator
