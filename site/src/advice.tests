@@ -39,6 +39,13 @@ test "the nearest danger comes first" {
   expect advice_in_year(6, orders: "+3f4\n.\n.\n.").starts_with("The Equator is under water")
 }
 
+test "a flood that the sun alone brings isn't blamed on the neighbors' aid" {
+  // Both of Ember's tropics have thawed. They're cooler than the equator, and no aid is left.
+  plan = first_years(:ember, 11) + "\n-5m6 -2g5 -4g6 +5m3 +5d3\n+1d3\n-5m3\n.\n.\n.\n."
+  expect advice_after(plan, world: :ember).text
+    == "The Equator is under water, and loses a farm each year. Nothing nearby can cool it in time, so farm elsewhere."
+}
+
 // Keeps the dust up, and spends what's left on greenhouses, as the advice says to.
 test "the opening that's advised thaws a band on every world, with food to spare" {
   world = each(World.all)
