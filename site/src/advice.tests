@@ -1,4 +1,5 @@
-import ./helpers { first_years, orders_in }
+import ./estate { Item }
+import ./helpers { first_years, game_after, orders_in }
 import ./worlds { World }
 
 // The advice after a plan's last line, before that year is ended.
@@ -44,6 +45,60 @@ test "a flood that the sun alone brings isn't blamed on the neighbors' aid" {
   plan = first_years(:ember, 11) + "\n-5m6 -2g5 -4g6 +5m3 +5d3\n+1d3\n-5m3\n.\n.\n.\n."
   expect advice_after(plan, world: :ember).text
     == "The Equator is under water, and loses a farm each year. Nothing nearby can cool it in time, so farm elsewhere."
+}
+
+fn floods_in_ten_years(played: Game, at: Latitude) -> Int {
+  var bands = copy played.estate.bands, floods = 0
+  for _ in 0..10 {
+    bands = climate.after_a_year(bands)
+    if bands[Int(at)].temperature >= 2200 { floods += 1 }
+  }
+
+  floods
+}
+
+// Does what the advice says about a flood, and returns false if there's nothing to do.
+fn follow_flood_advice(edit played: Game) -> Bool {
+  told = advise(played, forecast.outlooks(played.estate.bands))
+  at = told.about else return false
+  if not (told.text.contains("will flood") or told.text.contains("under water")) { return false }
+  for (remedy, item) in [("Park a mirror", Item.mirror), ("Sell a greenhouse", :greenhouse)] {
+    if told.text.contains(remedy) {
+      expect played.apply(:remove(item, at))
+      return true
+    }
+  }
+
+  var stripped = copy played
+  for beside in Latitude.all.filter(it => (Int(it) - Int(at)).abs() == 1) {
+    for item in Item.all {
+      while stripped.apply(:remove(item, beside)) {}
+    }
+  }
+
+  helps = floods_in_ten_years(stripped, at) < floods_in_ten_years(played, at)
+  expect told.text.contains("neighbors") == helps
+  if helps { played = stripped }
+  helps
+}
+
+// The player leaves a winning plan, piles aid on one band, and then does as the advice says.
+test "the advice on a flood can be followed, and blames the neighbors just when that helps" (
+  world: World,
+  order_count: u8,
+  heated: Latitude,
+) {
+  var played = game_after(world, order_count, [])
+  for year in 0..12 {
+    if year < 4 {
+      for item in [Item.dust, :mirror, :greenhouse] {
+        while played.apply(:add(item, heated)) {}
+      }
+    }
+
+    while follow_flood_advice(edit played) {}
+    _ = played.apply(:end_year)
+  }
 }
 
 // Keeps the dust up, and spends what's left on greenhouses, as the advice says to.
