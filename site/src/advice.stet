@@ -83,7 +83,11 @@ fn urgent(text: Str, about: Latitude) -> Advice { Advice { text, about, is_urgen
 fn way_to_cool(played: Game, at: Latitude) -> Str {
   if played.estate.count(:mirror, at) > 0 { return "Park a mirror." }
   if played.estate.count(:greenhouse, at) > 0 { return "Sell a greenhouse." }
-  "Its neighbors are warming it, so take their aid away or farm elsewhere."
+  if forecast.is_flooded_by_neighbors_aid(played.estate.bands, Int(at)) {
+    "The aid on its neighbors is warming it, so take that away or farm elsewhere."
+  } else {
+    "Nothing nearby can cool it in time, so farm elsewhere."
+  }
 }
 
 fn on_the_first_thaw(played: Game, outlooks: [Outlook]) -> Advice {

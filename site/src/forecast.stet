@@ -143,6 +143,21 @@ pub fn outlooks(bands: [Band]) -> List<Outlook> {
   List.filled_by(bands.size, at => outlook(track(future, at)))
 }
 
+// Whether taking the mirrors and greenhouses off a band's neighbors would spare it a year of flood.
+// Their dust stays, since the player can't take that back.
+pub fn is_flooded_by_neighbors_aid(bands: [Band], at: Size) -> Bool {
+  var stripped: List<Band> = bands
+  for beside, band in bands {
+    if (beside - at).abs() == 1 { stripped[beside].aid = climate.Aid { dust: band.aid.dust } }
+  }
+
+  years_flooded(stripped, at) < years_flooded(bands, at)
+}
+
+fn years_flooded(bands: [Band], at: Size) -> Size {
+  track(as_it_stands(bands, horizon), at).count(temperature => temperature >= flood_point)
+}
+
 // For each band, whether it's thawed and would stay so with no aid anywhere on the planet.
 pub fn holds_unaided(bands: [Band]) -> List<Bool> {
   claim result.size == bands.size
