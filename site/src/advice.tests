@@ -25,6 +25,15 @@ test "the advice follows the opening" {
   expect advice_in_year(5).starts_with("The Equator is about to thaw.")
 }
 
+test "the opening advice steers the player off a band that would waste their credits" {
+  no_farmland = "The Equator has no farmland. Put all you have on the North Tropic instead."
+  expect advice_after("+2m4 +5d4", world: :thule).text == no_farmland
+  about_to_thaw = "+2m4 +5d4\n+1d4\n+1d4 +1g4\n+1d4 +1g4\n+1d4\n."
+  expect advice_after(about_to_thaw, world: :thule).text == no_farmland
+  expect advice_after("+5d1").text
+    == "The North Barrens can't hold unaided. Put all you have on the Equator instead."
+}
+
 test "the advice follows the colony's growth" {
   expect advice_in_year(6) == "The Equator will flood in 3 years. Park a mirror."
   expect advice_in_year(6, orders: "-2m4") == "The Equator has open ground. Sow farms there."

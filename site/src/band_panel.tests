@@ -54,3 +54,9 @@ test "a farm's crop is quoted at the temperature that the year will end on" {
   tab = open_game(plan: first_years(:hibernia, 5))
   expect tab.is_visible("Each will grow 10 rations this year.")
 }
+
+test "a band with no farmland is promised no crop" {
+  set_time_limit(120s)
+  tab = open_game(world: :thule, plan: "+2m4 +5d4\n+1d4\n+1d4 +1g4\n+1d4 +1g4\n+1d4")
+  expect tab.texts(css("#farm p")) == ["Grows nothing here, however warm it gets."]
+}
