@@ -123,3 +123,22 @@ test "the opening that's advised thaws a band on every world, with food to spare
 
   expect played.colony.food >= 3 * played.colony.awake
 }
+
+test "wherever the player begins, the opening advice points at a band that's worth thawing" {
+  (world, begun) = (each(World.all), each(Latitude.all))
+  var played = game.replay(world, [:add(:mirror, begun), :add(:mirror, begun)])
+  while played.outcome() is none and played.estate.band(begun).temperature < 0 {
+    for item in [Item.dust, :greenhouse] {
+      told = advise(played, forecast.outlooks(played.estate.bands))
+      if told.about is some(at) {
+        expect world.plots(at) > 0
+        will_thaw = forecast.outlooks(played.estate.bands)[Int(at)].thaws is some(1..=2)
+        expect will_thaw or forecast.tipping_point(played.estate.bands, Int(at)) is not none
+      }
+
+      while played.apply(:add(item, begun)) {}
+    }
+
+    expect played.apply(:end_year)
+  }
+}
