@@ -92,20 +92,28 @@ fn way_to_cool(played: Game, at: Latitude) -> Str {
 
 fn on_the_first_thaw(played: Game, outlooks: [Outlook]) -> Advice {
   estate = played.estate
-  if Latitude.all.first_where(at => outlooks[Int(at)].thaws is some(1..=2)) is some(at) {
+  farmland = Latitude.all.filter(at => estate.limit(:farm, at) > 0)
+  if farmland.first_where(at => outlooks[Int(at)].thaws is some(1..=2)) is some(at) {
     return Advice {
       text: "The {at.label} is about to thaw. Save some credits for farms.",
       about: at,
     }
   }
 
+  best = farmland.max_by(at => (at.sunlight, estate.limit(:farm, at)))
+    else panic("every world has farmland")
   match Latitude.all.filter(at => estate.band(at).aid != Aid {}) {
-    [] => {
-      farmland = Latitude.all.filter(at => estate.limit(:farm, at) > 0)
-      at = farmland.max_by(at => (at.sunlight, estate.limit(:farm, at)))
-        else panic("every world has farmland")
-      text = "Ice reflects most of the light. Put all you have on one band: try five loads of dust and two mirrors on the {at.label}."
-      Advice { text, about: at }
+    [] => Advice {
+      text: "Ice reflects most of the light. Put all you have on one band: try five loads of dust and two mirrors on the {best.label}.",
+      about: best,
+    }
+    [at] if not farmland.has(at) => Advice {
+      text: "The {at.label} has no farmland. Put all you have on the {best.label} instead.",
+      about: best,
+    }
+    [at] if forecast.tipping_point(estate.bands, Int(at)) is none => Advice {
+      text: "The {at.label} can't hold unaided. Put all you have on the {best.label} instead.",
+      about: best,
     }
     [at] if estate.obstacle(:dust, at) is none => Advice {
       text: "Keep the dust on the {at.label} at five loads, since one is buried each year.",

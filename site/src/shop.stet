@@ -57,6 +57,8 @@ fn effect(item: Item, at: Latitude) -> Text {
     :dust => "Darkens ice. Snow buries one load a year."
     :mirror => "Adds {climate.mirror_watts} W of light. Free to park and aim again."
     :greenhouse => "Keeps in {climate.greenhouse_watts} W, over ice or open ground."
+    :farm if session.current.estate.limit(:farm, at) == 0 =>
+      "Grows nothing here, however warm it gets."
     :farm => match farming.crop(session.future[1][Int(at)].temperature) {
       0 => "Grows up to {farming.best_crop} rations a year, but none this year."
       crop => "Each will grow {crop} rations this year."
