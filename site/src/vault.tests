@@ -46,3 +46,10 @@ test "the slider starts at as many as the harvest can feed" {
   expect tab.is_visible("Wake 10") and tab.value("Sleepers to wake") == "10"
   expect tab.is_visible("+20 credits a year. Food is then enough for 10+ years.")
 }
+
+test "a colony that ran out of food isn't told that it has plenty" {
+  set_time_limit(120s)
+  tab = open_game(plan: "w108\n.")
+  tab.click("Look at the planet")
+  expect tab.texts(css("#food dd")) == ["0", "Short this year"]
+}
