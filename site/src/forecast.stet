@@ -307,12 +307,18 @@ pub fn next_harvest(now: Estate) -> Size {
 // none if the food lasts past the horizon.
 pub fn years_of_food(colony_now: Colony, estate_now: Estate, woken: Int = 0) -> Int? {
   // Food is said to last if, and only if, there are workers and this year's rations for them.
-  claim if woken == 0 { (result != some(0)) == (1 <= colony_now.awake <= colony_now.food) }
+  claim if woken == 0 {
+    (result != some(0)) == (1 <= colony_now.awake <= colony_now.food)
+  }
 
   var colony = copy colony_now, estate = copy estate_now
   _ = colony.wake(woken)
   for year in 0..=horizon {
-    if colony.feed() > 0 { return year }
+    invariant if woken == 0 {
+      if year == 0 { colony == colony_now } else { 1 <= colony_now.awake <= colony_now.food }
+    }
+
+    if colony.feed() > 0 or colony.awake == 0 { return year }
     colony.store(estate.pass_year())
   }
 
