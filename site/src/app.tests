@@ -55,6 +55,14 @@ test "the page fits a phone and a small laptop, with End year in reach" {
   }
 }
 
+test "in half a screen, tabbing to the greenhouses doesn't leave them behind the bottom bar" {
+  set_time_limit(120s)
+  tab = open_game(plan: first_years(:hibernia, 12))
+  tab.resize(900, 700)
+  while not tab.is_focused("Build for 24") { tab.press("tab") }
+  expect not tab.bounding_box("Build for 24").overlaps(tab.bounding_box(css(".vault")))
+}
+
 test "two tabs share one game, and can't both spend the same rations" {
   set_time_limit(120s)
   first = open_game()
