@@ -63,6 +63,19 @@ test "in half a screen, tabbing to the greenhouses doesn't leave them behind the
   expect not tab.bounding_box("Build for 24").overlaps(tab.bounding_box(css(".vault")))
 }
 
+test "Tab brings every control into view, whatever the window's size" {
+  set_time_limit(240s)
+  (width, height) = each((320, 640), (700, 600), (900, 700), (1280, 800))
+  tab = open_game(plan: first_years(:hibernia, 13))
+  tab.resize(width, height)
+  tab.press("tab")
+  while tab.count(css(".vault :focus")) == 0 {
+    control = tab.bounding_box(css(":focus"))
+    expect control.y >= 0.0 and not control.overlaps(tab.bounding_box(css(".vault")))
+    tab.press("tab")
+  }
+}
+
 test "two tabs share one game, and can't both spend the same rations" {
   set_time_limit(120s)
   first = open_game()
