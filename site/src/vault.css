@@ -58,4 +58,7 @@ dd { font-size: 1.45rem; font-weight: 600 }
 /* The credits stay in view while the page is scrolled to the shop. */
 @media (width <= 1000px) and (height >= 600px) {
   .vault { position: sticky; bottom: 0; box-shadow: 0 -6px 18px var(--space) }
+
+  /* Whatever takes the focus is scrolled clear of the bar. */
+  :global(.game > section :is(button, [tabindex])) { scroll-margin-bottom: 12rem }
 }
