@@ -70,3 +70,10 @@ test "the game ends with its fortieth year" {
   tab.click("End year")
   expect tab.is_visible("30 colonists are awake, and 270 will sleep on until another dawn.")
 }
+
+test "the ending speaks of a lone survivor as one colonist" {
+  set_time_limit(120s)
+  tab = open_game(plan: first_years(:hibernia, 5) + "\n-2m4 w11\n+1f4" + "\n.".repeat(33))
+  expect tab.texts(css("#ending-story"))
+    == ["1 colonist is awake, and 299 will sleep on until another dawn."]
+}
