@@ -26,7 +26,7 @@ pub view Ending(outcome: Outcome, on.close, on.new_game) {
           :all_asleep => "The food ran out. All {@colony.original} colonists are safe in the vault, with nobody left to wake them."
           :out_of_time
             if @colony.asleep
-              > 0 => "{@colony.awake} colonists are awake, and {@colony.asleep} will sleep on until another dawn."
+              > 0 => "{@colony.awake.with_noun("colonist is", "colonists are")} awake, and {@colony.asleep} will sleep on until another dawn."
           :out_of_time => "Everyone is awake, but the farms didn't feed them all for {game.harvests_to_win} years running."
         }
       </p>
