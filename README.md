@@ -17,6 +17,21 @@ The game is kept in the browser, and Help lists the keys.
 
 It's written in Stet, whose pages are experimental. It has been tried only in Chromium.
 
+## Questions for the owner
+
+1. **Should hunger come before a flood in the advice?** A coming flood or frost always comes first,
+   even on a band with no farms. So with no rations left, when ending the year loses the game, the
+   advice can be "Park a mirror", and only the bottom bar says "Short this year".
+2. **Should a new game be undoable?** Choosing a world replaces the game for good. The dialog warns
+   of that while a game is on, but not for a lost one, which could still be wound back.
+3. **Should "Can't hold unaided" be softer?** It's said of a band that could come to hold, by being
+   flooded until a neighbor thaws too. And "Needs its aid" can be said of a band that has none, and
+   relies on its neighbors' aid.
+4. **Should the forecasts stop at year 40?** They run past it, so they can warn of a flood that will
+   never come. Nothing tells a player that too few years are left to win.
+5. **Should a saved game record its rules?** It's replayed, so a change to a rule's numbers changes
+   it without warning. One that can't be read gives way to a new game, also without warning.
+
 ## The rules
 
 Each year, a band at T °C warms by a tenth of a degree for each watt of
@@ -92,6 +107,8 @@ Where the brief was silent, these were decided:
 - Given a farmable band's forecast, the list of bands warns of whichever danger comes first, and the
   advice points at the band that will be lost soonest, if that's within three years.
 - The next harvest that's forecast is what the farms will grow if the year is ended now.
+- The food is found to be short this year just when the workers outnumber the rations, or none is
+  awake.
 
 ### Where the proofs stop
 
@@ -105,7 +122,7 @@ functions return where claims call them. Each only repeats work that the game it
 
 ## What's only tested
 
-Each world's sunlight, plots and colonists, the prices, how many years the food will last, the
+Each world's sunlight, plots and colonists, the prices, how many more years the food will last, the
 records of wins, the goals, the news, the advice's words and its other tips, the chart's scale, when
 its dust line is left out, and all that the page shows.
 
