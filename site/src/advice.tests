@@ -142,3 +142,17 @@ test "wherever the player begins, the opening advice points at a band that's wor
     expect played.apply(:end_year)
   }
 }
+
+test "hunger comes before a flood, and with no rations it's all that's told" {
+  thaw = "\n+1d4 +2g4\n+1d4 +2g4\n.\n."
+  expect advice_after("+2m4 +5d4 w18" + thaw, world: :ember) == Advice {
+    text: "There's no food left. Ending this year loses the game, so go back a year or more.",
+    is_urgent: true,
+  }
+
+  expect advice_after("+2m4 +5d4 w16" + thaw, world: :ember) == Advice {
+    text: "There's no food for 20 of the workers. They'll go back to sleep, and nobody will earn this year. The Equator will flood this year. Park a mirror.",
+    about: :equator,
+    is_urgent: true,
+  }
+}

@@ -12,3 +12,24 @@ test "a warning leads to its band, and the goals show how far the colony has com
   expect tab.texts(css("#band-name")) == ["North Tropic"]
   expect not tab.is_visible("Show me")
 }
+
+test "a colony with no rations is told so, and its flood is left to the list" {
+  set_time_limit(120s)
+  tab = open_game(world: :ember, plan: "+2m4 +5d4 w18\n+1d4 +2g4\n+1d4 +2g4\n.")
+  expect tab.texts(css("#census .awake")) == ["30"] and tab.texts(css("#food dd"))[0] == "0"
+  expect tab.texts(css(".urgent p"))
+    == ["There's no food left. Ending this year loses the game, so go back a year or more."]
+  expect tab.texts(css("#band-equator .outlook")) == ["Floods this year"]
+}
+
+test "a warning that follows the hunger still leads to its band" {
+  set_time_limit(120s)
+  tab = open_game(world: :ember, plan: "+2m4 +5d4 w16\n+1d4 +2g4\n+1d4 +2g4\n.")
+  expect tab.texts(css("#census .awake")) == ["28"] and tab.texts(css("#food dd"))[0] == "8"
+  expect tab.texts(css(".urgent p")) == [
+    "There's no food for 20 of the workers. They'll go back to sleep, and nobody will earn this year. The Equator will flood this year. Park a mirror.",
+  ]
+  tab.click(css("#band-north_cap"))
+  tab.click("Show me")
+  expect tab.texts(css("#band-name")) == ["Equator"]
+}
