@@ -13,6 +13,12 @@ const years_of_notice = 3
 pub data Advice { text: Text, about: Latitude? = none, is_urgent: Bool = false }
 
 pub fn advise(played: Game, outlooks: [Outlook]) -> Advice {
+  // Nobody goes back to sleep without a warning, and it's the first thing that's said.
+  claim if played.outcome() is none {
+    sent_back = played.colony.awake - game.after_order(played, :end_year).colony.awake
+    if sent_back > 0 { result.is_urgent and result.text.starts_with("There's no food") }
+  }
+
   // While a game is on, a band that's about to be lost is the advice, and none is lost sooner.
   claim if played.outcome() is none {
     every at: Latitude {
