@@ -19,17 +19,14 @@ It's written in Stet, whose pages are experimental. It has been tried only in Ch
 
 ## Questions for the owner
 
-1. **Should hunger come before a flood in the advice?** A coming flood or frost always comes first,
-   even on a band with no farms. So with no rations left, when ending the year loses the game, the
-   advice can be "Park a mirror", and only the bottom bar says "Short this year".
-2. **Should a new game be undoable?** Choosing a world replaces the game for good. The dialog warns
+1. **Should a new game be undoable?** Choosing a world replaces the game for good. The dialog warns
    of that while a game is on, but not for a lost one, which could still be wound back.
-3. **Should "Can't hold unaided" be softer?** It's said of a band that could come to hold, by being
+2. **Should "Can't hold unaided" be softer?** It's said of a band that could come to hold, by being
    flooded until a neighbor thaws too. And "Needs its aid" can be said of a band that has none, and
    relies on its neighbors' aid.
-4. **Should the forecasts stop at year 40?** They run past it, so they can warn of a flood that will
+3. **Should the forecasts stop at year 40?** They run past it, so they can warn of a flood that will
    never come. Nothing tells a player that too few years are left to win.
-5. **Should a saved game record its rules?** It's replayed, so a change to a rule's numbers changes
+4. **Should a saved game record its rules?** It's replayed, so a change to a rule's numbers changes
    it without warning. One that can't be read gives way to a new game, also without warning.
 
 ## The rules
@@ -57,6 +54,13 @@ Where the brief was silent, these were decided:
 - A band's tipping point is the lowest temperature from which it would be thawed at the end of that
   century, starting with its neighbors as they are. The chart says "Can't hold unaided" if that
   would take more than both 22° and the band's own temperature.
+
+The advice gives the first of these that applies:
+
+1. With no rations at all, that ending the year loses the game.
+2. That the workers outnumber the rations, followed by any warning of flood or frost.
+3. A flood or a frost within three years, or farms that are under water.
+4. A tip on what to do next.
 
 ## What's proved
 
@@ -104,8 +108,11 @@ Where the brief was silent, these were decided:
 - The chart's lines, warnings and tipping point are the chosen band's own, and its forecasts run the
   same climate as the game. A warning gives the first year of the flood or the frost. A band that
   can be farmed gets one if, and only if, it would be lost within ten years as things stand.
-- Given a farmable band's forecast, the list of bands warns of whichever danger comes first, and the
-  advice points at the band that will be lost soonest, if that's within three years.
+- Given a farmable band's forecast, the list of bands warns of whichever danger comes first. While
+  there's any food, the advice points at the band that will be lost soonest, if that's within three
+  years.
+- While a game is on, if ending the year would send anyone back to sleep, the advice begins by
+  saying so. It says that no food is left just when everyone would go.
 - The next harvest that's forecast is what the farms will grow if the year is ended now.
 - The food is found to be short this year just when the workers outnumber the rations, or none is
   awake.

@@ -13,14 +13,19 @@ const years_of_notice = 3
 pub data Advice { text: Text, about: Latitude? = none, is_urgent: Bool = false }
 
 pub fn advise(played: Game, outlooks: [Outlook]) -> Advice {
-  // Nobody goes back to sleep without a warning, and it's the first thing that's said.
+  // Nobody goes back to sleep without a warning, and it's the first thing that's said. The game is
+  // said to be about to be lost just when everyone would go.
   claim if played.outcome() is none {
-    sent_back = played.colony.awake - game.after_order(played, :end_year).colony.awake
-    if sent_back > 0 { result.is_urgent and result.text.starts_with("There's no food") }
+    if game.after_order(played, :end_year) returns later {
+      (result.is_urgent and result.text.starts_with("There's no food"))
+          == (later.colony.awake < played.colony.awake)
+        and (result.is_urgent and result.text.starts_with("There's no food left"))
+          == (later.colony.awake == 0)
+    }
   }
 
-  // While a game is on, a band that's about to be lost is the advice, and none is lost sooner.
-  claim if played.outcome() is none {
+  // While there's any food, it points at a band that's about to be lost, and none is lost sooner.
+  claim if played.outcome() is none and played.colony.food > 0 {
     every at: Latitude {
       every years in 1..=3 {
         if is_lost_in(played, outlooks, at, years) {
@@ -40,13 +45,20 @@ pub fn advise(played: Game, outlooks: [Outlook]) -> Advice {
     none => {}
   }
 
-  if band_in_danger(played, outlooks) is some(advice) { return advice }
-  unfed = played.colony.awake - played.colony.food
-  if unfed > 0 {
-    text = "There's no food for {unfed} of the workers. They'll go back to sleep, and nobody will earn this year."
+  if played.colony.food == 0 {
+    text = "There's no food left. Ending this year loses the game, so go back a year or more."
     return Advice { text, is_urgent: true }
   }
 
+  danger = band_in_danger(played, outlooks)
+  unfed = played.colony.awake - played.colony.food
+  if unfed > 0 {
+    hunger = "There's no food for {unfed} of the workers. They'll go back to sleep, and nobody will earn this year."
+    warning = danger else return Advice { text: hunger, is_urgent: true }
+    return Advice { ..warning, text: "{hunger} {warning.text}" }
+  }
+
+  if danger is some(warning) { return warning }
   has_thawed = played.estate.bands.any(band => band.temperature >= climate.thaw_point)
   if has_thawed { on_growing(played) } else { on_the_first_thaw(played, outlooks) }
 }
@@ -59,7 +71,22 @@ spec fn is_lost_in(played: Game, outlooks: [Outlook], at: Latitude, years: Int) 
 
 // Of the bands that are about to be lost, the one that has least time.
 fn band_in_danger(played: Game, outlooks: [Outlook]) -> Advice? {
+  claim if result is some(warning) { warning.is_urgent and warning.text.starts_with("The ") }
+  claim every at: Latitude {
+    every years in 1..=3 {
+      if is_lost_in(played, outlooks, at, years) {
+        result is some(warning)
+          and warning.about is some(named)
+          and any sooner in 1..=years { is_lost_in(played, outlooks, named, sooner) }
+      }
+    }
+  }
+
   for years in 1..=years_of_notice {
+    invariant every sooner in 1..years {
+      every at: Latitude { not is_lost_in(played, outlooks, at, sooner) }
+    }
+
     for at in Latitude.all {
       if farming.condition(played.estate.band(at).temperature) != :thawed { continue }
       (outlook, when) = (outlooks[Int(at)], words.in_years(years))
@@ -97,6 +124,8 @@ fn way_to_cool(played: Game, at: Latitude) -> Str {
 }
 
 fn on_the_first_thaw(played: Game, outlooks: [Outlook]) -> Advice {
+  claim not result.is_urgent
+
   estate = played.estate
   farmland = Latitude.all.filter(at => estate.limit(:farm, at) > 0)
   if farmland.first_where(at => outlooks[Int(at)].thaws is some(1..=2)) is some(at) {
@@ -136,6 +165,8 @@ fn on_the_first_thaw(played: Game, outlooks: [Outlook]) -> Advice {
 }
 
 fn on_growing(played: Game) -> Advice {
+  claim not result.is_urgent
+
   (estate, colony) = (played.estate, played.colony)
   harvest = forecast.next_harvest(estate)
   if harvest >= colony.original and colony.asleep == 0 {
