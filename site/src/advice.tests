@@ -1,5 +1,5 @@
 import ./estate { Item }
-import ./helpers { first_years, game_after, orders_in }
+import ./helpers { first_years, game_after, nearly_won_until, orders_in, quiet_until }
 import ./worlds { World }
 
 // The advice after a plan's last line, before that year is ended.
@@ -155,4 +155,31 @@ test "hunger comes before a flood, and with no rations it's all that's told" {
     about: :equator,
     is_urgent: true,
   }
+}
+
+const too_late = "Too few years are left to win. Go back, or start again."
+
+test "the advice says when too few years are left for three full harvests" {
+  expect advice_after(quiet_until(38) + "\n.").text.starts_with("The farms can feed 10 more.")
+  expect advice_after(quiet_until(each(39, 40)) + "\n.")
+    == Advice { text: too_late, is_urgent: true }
+}
+
+test "the full harvests so far count toward the three" {
+  in_time = nearly_won_until(38) + "\nw70\n."
+  expect advice_after(in_time).text == "Everyone is awake. Keep the farms safe for 2 more harvests."
+  expect advice_after(in_time + "\n.").text
+    == "Everyone is awake. Keep the farms safe for 1 more harvest."
+  expect game.replay(:hibernia, orders_in(in_time + "\n.")).outcome() == some(:won)
+  expect advice_after(nearly_won_until(39) + each("\nw70", "\nw70\n.")).text == too_late
+}
+
+test "only having no rations at all outranks having too few years" {
+  // The first has a flood coming, and the second has 300 awake and 80 rations.
+  expect advice_after(quiet_until(39) + "\n+6m4") == Advice { text: too_late, is_urgent: true }
+  expect advice_after(quiet_until(38) + "\nw270\n.") == Advice { text: too_late, is_urgent: true }
+
+  // The flood spoils the harvest, and the workers have eaten all that was stored.
+  expect advice_after(quiet_until(38) + "\nw270 +6m4\n.\n.").text
+    .starts_with("There's no food left.")
 }

@@ -1,5 +1,5 @@
 import test_tabs { css }
-import ./helpers { first_years, open_game }
+import ./helpers { first_years, open_game, quiet_until }
 
 with test_tabs
 
@@ -32,4 +32,16 @@ test "a warning that follows the hunger still leads to its band" {
   tab.click(css("#band-north_cap"))
   tab.click("Show me")
   expect tab.texts(css("#band-name")) == ["Equator"]
+}
+
+test "the page says that too few years are left in years 39 and 40, and not in 38" {
+  set_time_limit(120s)
+  tab = open_game(plan: quiet_until(38))
+  expect tab.texts(css("#advice"))
+    == ["The farms can feed 10 more. Wake them, and they'll earn their keep."]
+  for year in [39, 40] {
+    tab.click("End year")
+    expect tab.is_visible("Hibernia · Year {year} of 40")
+    expect tab.texts(css("#advice")) == ["Too few years are left to win. Go back, or start again."]
+  }
 }

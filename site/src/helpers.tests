@@ -58,6 +58,14 @@ pub fn first_years(world: World, years: Size) -> Text {
   winning_plan(world).lines()[..years].join("\n")
 }
 
+// The years before `year` in a game on Hibernia that has four safe farms, and 30 awake.
+pub fn quiet_until(year: Size) -> Text { first_years(:hibernia, 7) + "\n.".repeat(year - 8) }
+
+// The same for a game whose farms can feed everyone, but which has left the last 70 asleep.
+pub fn nearly_won_until(year: Size) -> Text {
+  winning_plan(:hibernia).replace(" w70", "") + "\n.".repeat(year - 24)
+}
+
 pub fn winning_plan(world: World) -> Str {
   match world {
     :hibernia => hibernia_plan
