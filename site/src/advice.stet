@@ -13,6 +13,14 @@ const years_of_notice = 3
 pub data Advice { text: Text, about: Latitude? = none, is_urgent: Bool = false }
 
 pub fn advise(played: Game, outlooks: [Outlook]) -> Advice {
+  // A player is told to give up just when three full harvests no longer fit, unless they have no
+  // food.
+  spec is_too_late = played.full_harvests + 40 - played.past.size < 3
+  claim if played.outcome() is none and played.colony.food > 0 {
+    (result.is_urgent and result.text == "Too few years are left to win. Go back, or start again.")
+      == is_too_late
+  }
+
   // Nobody goes back to sleep without a warning, and it's the first thing that's said. The game is
   // said to be about to be lost just when everyone would go.
   claim if played.outcome() is none {
