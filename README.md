@@ -25,7 +25,7 @@ It's written in Stet, whose pages are experimental. It has been tried only in Ch
    flooded until a neighbor thaws too. And "Needs its aid" can be said of a band that has none, and
    relies on its neighbors' aid.
 3. **Should the forecasts stop at year 40?** They run past it, so they can warn of a flood that will
-   never come. Nothing tells a player that too few years are left to win.
+   never come.
 4. **Should a saved game record its rules?** It's replayed, so a change to a rule's numbers changes
    it without warning. One that can't be read gives way to a new game, also without warning.
 
@@ -58,9 +58,11 @@ Where the brief was silent, these were decided:
 The advice gives the first of these that applies:
 
 1. With no rations at all, that ending the year loses the game.
-2. That the workers outnumber the rations, followed by any warning of flood or frost.
-3. A flood or a frost within three years, or farms that are under water.
-4. A tip on what to do next.
+2. That too few years are left to win, when the run of full harvests plus the years left, counting
+   this one, is less than three. A win may be out of reach sooner than this tells.
+3. That the workers outnumber the rations, followed by any warning of flood or frost.
+4. A flood or a frost within three years, or farms that are under water.
+5. A tip on what to do next.
 
 ## What's proved
 
@@ -108,14 +110,19 @@ The advice gives the first of these that applies:
 - The chart's lines, warnings and tipping point are the chosen band's own, and its forecasts run the
   same climate as the game. A warning gives the first year of the flood or the frost. A band that
   can be farmed gets one if, and only if, it would be lost within ten years as things stand.
-- Given a farmable band's forecast, the list of bands warns of whichever danger comes first. While
-  there's any food, the advice points at the band that will be lost soonest, if that's within three
-  years.
-- While a game is on, if ending the year would send anyone back to sleep, the advice begins by
-  saying so. It says that no food is left just when everyone would go.
+- Given a farmable band's forecast, the list of bands warns of whichever danger comes first.
 - The next harvest that's forecast is what the farms will grow if the year is ended now.
 - The food is found to be short this year just when the workers outnumber the rations, or none is
   awake.
+
+**The advice, while a game is on**
+
+- If ending the year would send anyone back to sleep, the advice begins by saying so, or else says
+  that too few years are left to win. It says that no food is left just when everyone would go.
+- Given any food, it says that too few years are left just when the rule above holds, and then no
+  orders can win the game.
+- Given food, time and the bands' forecasts, it points at the farmable band that will be lost
+  soonest, if that's within three years.
 
 ### Where the proofs stop
 
@@ -130,7 +137,7 @@ functions return where claims call them. Each only repeats work that the game it
 ## What's only tested
 
 Each world's sunlight, plots and colonists, the prices, how many more years the food will last, the
-records of wins, the goals, the news, the advice's words and its other tips, the chart's scale, when
+records of wins, the goals, the news, the advice's other words and tips, the chart's scale, when
 its dust line is left out, and all that the page shows.
 
 Tests play each world to a win. In the page, they read back what's saved after buying aid on every

@@ -13,17 +13,16 @@ const years_of_notice = 3
 pub data Advice { text: Text, about: Latitude? = none, is_urgent: Bool = false }
 
 pub fn advise(played: Game, outlooks: [Outlook]) -> Advice {
-  // A player is told to give up just when three full harvests no longer fit, unless they have no
-  // food.
-  spec is_too_late = played.full_harvests + 40 - played.past.size < 3
-  claim if played.outcome() is none and played.colony.food > 0 {
+  // A player who has any food is told to give up just when three full harvests no longer fit.
+  spec is_too_late = played.colony.food > 0 and played.full_harvests + 40 - played.past.size < 3
+  claim if played.outcome() is none {
     (result.is_urgent and result.text == "Too few years are left to win. Go back, or start again.")
       == is_too_late
   }
 
-  // Nobody goes back to sleep without a warning, and it's the first thing that's said. The game is
-  // said to be about to be lost just when everyone would go.
-  claim if played.outcome() is none {
+  // Otherwise nobody goes back to sleep without a warning, and it's the first thing that's said.
+  // The game is said to be about to be lost just when everyone would go.
+  claim if played.outcome() is none and not is_too_late {
     if game.after_order(played, :end_year) returns later {
       (result.is_urgent and result.text.starts_with("There's no food"))
           == (later.colony.awake < played.colony.awake)
@@ -32,8 +31,8 @@ pub fn advise(played: Game, outlooks: [Outlook]) -> Advice {
     }
   }
 
-  // While there's any food, it points at a band that's about to be lost, and none is lost sooner.
-  claim if played.outcome() is none and played.colony.food > 0 {
+  // With food and time left, it points at a band that's about to be lost, and none is lost sooner.
+  claim if played.outcome() is none and played.colony.food > 0 and not is_too_late {
     every at: Latitude {
       every years in 1..=3 {
         if is_lost_in(played, outlooks, at, years) {
@@ -56,6 +55,13 @@ pub fn advise(played: Game, outlooks: [Outlook]) -> Advice {
   if played.colony.food == 0 {
     text = "There's no food left. Ending this year loses the game, so go back a year or more."
     return Advice { text, is_urgent: true }
+  }
+
+  if played.is_too_late_to_win() {
+    return Advice {
+      text: "Too few years are left to win. Go back, or start again.",
+      is_urgent: true,
+    }
   }
 
   danger = band_in_danger(played, outlooks)

@@ -65,6 +65,8 @@ pub type Game {
   claim every year in max(@past.size - @full_harvests - 1, 0)..@past.size {
     fed_everyone(@past[year], @estate.world) == (year >= @past.size - @full_harvests)
   }
+  // Once it's too late to win, no order changes that.
+  claim every method { if old @is_too_late_to_win() { @is_too_late_to_win() } }
 
 spec fn fed_everyone(year: YearRecord, world: World) -> Bool {
   year.workers == world.colonists and year.harvest >= world.colonists
@@ -92,6 +94,16 @@ pub fn Game.new(world: World) -> Game {
 }
 
 pub fn Game.year(self) -> Int { @past.size + 1 }
+
+// This year counts, until it's ended.
+pub fn Game.years_left(self) -> Size { last_year - @past.size }
+
+// A win may be out of reach sooner than this tells.
+pub fn Game.is_too_late_to_win(self) -> Bool {
+  claim if result { @outcome() != some(:won) }
+
+  @full_harvests + @years_left() < harvests_to_win
+}
 
 pub fn Game.outcome(self) -> Outcome? {
   spec is_won = @past.size >= 3
