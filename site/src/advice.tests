@@ -183,3 +183,18 @@ test "only having no rations at all outranks having too few years" {
   expect advice_after(quiet_until(38) + "\nw270 +6m4\n.\n.").text
     .starts_with("There's no food left.")
 }
+
+test "the advice tells of no flood or draining after year 40" {
+  // A mirror floods the Equator in its second year, which from year 40 never comes.
+  in_time = nearly_won_until(38) + "\nw70\n"
+  expect advice_after(in_time + "+1m4").text == "The Equator will flood in 2 years. Park a mirror."
+  expect advice_after(in_time + ".\n+1m4").text
+    == "Everyone is awake. Keep the farms safe for 1 more harvest."
+
+  // Taking the aid off the tropics would drain the Equator, but not within three years.
+  heated = "\n+6m3 +6m5 +4g3 +4g5\n.\n."
+  expect advice_after(nearly_won_until(26) + heated).text
+    == "The Equator will flood this year. The aid on its neighbors is warming it, so take that away or farm elsewhere."
+  expect advice_after(nearly_won_until(36) + heated).text
+    == "The Equator will flood this year. Nothing nearby can cool it in time, so farm elsewhere."
+}

@@ -1,5 +1,5 @@
 import test_tabs { BrowserTab, css, wait }
-import ./helpers { first_years, open_game }
+import ./helpers { first_years, open_game, quiet_until }
 import ./worlds { Latitude }
 
 with test_tabs
@@ -127,4 +127,23 @@ test "each band has its own forecast, warning and tipping point, in the list and
   expect color_at(tab, (12, 30), (-40, 40), 24, 22.39) == red
   tab.click(css("#band-equator"))
   expect color_at(tab, (12, 30), (-20, 30), 24, 19.95) == amber
+}
+
+test "a flood at the end of year 40 is warned of, and one a year later isn't" {
+  set_time_limit(120s)
+  tab = open_game(plan: quiet_until(34))
+  tab.press("m")
+  expect tab.texts(css("#band-equator .outlook")) == ["Floods in 7 years"]
+  expect tab.attribute(css("#chart"), "aria-label")
+    == "Temperature chart. It's 16.5° now, and 22.2° in 10 years. It floods in 7 years."
+  expect color_at(tab, (26, 44), (-20, 30), 41, 22.09) == red
+
+  tab.click("Undo")
+  tab.click("End year")
+  tab.press("m")
+  expect tab.texts(css("#band-equator .outlook")) == ["Holds unaided"]
+  expect tab.attribute(css("#chart"), "aria-label")
+    == "Temperature chart. It's 16.5° now, and 22.2° in 10 years."
+  (r, g, b) = color_at(tab, (27, 45), (-20, 30), 42, 22.09)
+  expect r > g > b + 20 and r - g < g - b
 }
