@@ -56,9 +56,10 @@ test "a flood that the sun alone brings isn't blamed on the neighbors' aid" {
     == "The Equator is under water, and loses a farm each year. Nothing nearby can cool it in time, so farm elsewhere."
 }
 
-fn floods_in_ten_years(played: Game, at: Latitude) -> Int {
+// Over the next ten years, or as many of them as the game has.
+fn floods_to_come(played: Game, at: Latitude) -> Int {
   var bands = copy played.estate.bands, floods = 0
-  for _ in 0..10 {
+  for _ in played.year()..=min(played.year() + 9, 40) {
     bands = climate.after_a_year(bands)
     if bands[Int(at)].temperature >= 2200 { floods += 1 }
   }
@@ -85,7 +86,7 @@ fn follow_flood_advice(edit played: Game) -> Bool {
     }
   }
 
-  helps = floods_in_ten_years(stripped, at) < floods_in_ten_years(played, at)
+  helps = floods_to_come(stripped, at) < floods_to_come(played, at)
   expect told.text.contains("neighbors") == helps
   if helps { played = stripped }
   helps
@@ -107,6 +108,19 @@ test "the advice on a flood can be followed, and blames the neighbors just when 
 
     while follow_flood_advice(edit played) {}
     _ = played.apply(:end_year)
+  }
+}
+
+// The player heats both of a band's neighbors, and leaves them a while before doing as they're
+// told.
+test "late in a game, the neighbors are blamed just when that helps by the end of year 40" {
+  (year, years_heated) = (each(28, 33, 35, 36), each(1..=3))
+  (north, south) = each((1, 3), (2, 4), (3, 5))
+  heat = "\n+6m{north} +6m{south}" + "\n.".repeat(years_heated - 1)
+  var played = game.replay(:hibernia, orders_in(nearly_won_until(year) + heat))
+  while played.outcome() is none {
+    while follow_flood_advice(edit played) {}
+    expect played.apply(:end_year)
   }
 }
 

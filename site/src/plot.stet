@@ -53,6 +53,12 @@ pub fn Plot.new(played: Game, at: Latitude) -> Plot {
 
   claim result.tipping_point == forecast.tipping_point(now, Int(at)).map(point => Int(point))
 
+  // Nothing is told of a year that never comes.
+  spec told = result.outlook()
+  claim every turn in [told.thaws, told.refreezes, told.floods, told.drains] {
+    if turn is some(years) { played.past.size + years <= 40 }
+  }
+
   // A band that can be farmed gets a warning if, and only if, it's about to be lost.
   claim if 0 <= now[Int(at)].temperature < 2200 {
     (result.outlook().floods is none and result.outlook().refreezes is none)
