@@ -24,9 +24,7 @@ It's written in Stet, whose pages are experimental. It has been tried only in Ch
 2. **Should "Can't hold unaided" be softer?** It's said of a band that could come to hold, by being
    flooded until a neighbor thaws too. And "Needs its aid" can be said of a band that has none, and
    relies on its neighbors' aid.
-3. **Should the forecasts stop at year 40?** They run past it, so they can warn of a flood that will
-   never come.
-4. **Should a saved game record its rules?** It's replayed, so a change to a rule's numbers changes
+3. **Should a saved game record its rules?** It's replayed, so a change to a rule's numbers changes
    it without warning. One that can't be read gives way to a new game, also without warning.
 
 ## The rules
@@ -54,6 +52,9 @@ Where the brief was silent, these were decided:
 - A band's tipping point is the lowest temperature from which it would be thawed at the end of that
   century, starting with its neighbors as they are. The chart says "Can't hold unaided" if that
   would take more than both 22° and the band's own temperature.
+- A thaw, flood, frost or draining is told only if it comes by the end of year 40, and the advice
+  blames a flood on the neighbors' aid only if taking that away helps by then. "Holds unaided" and
+  the tipping point keep their century.
 
 The advice gives the first of these that applies:
 
@@ -109,7 +110,8 @@ The advice gives the first of these that applies:
   below it, it isn't. A band that holds unaided always has a tipping point, and has reached it.
 - The chart's lines, warnings and tipping point are the chosen band's own, and its forecasts run the
   same climate as the game. A warning gives the first year of the flood or the frost. A band that
-  can be farmed gets one if, and only if, it would be lost within ten years as things stand.
+  can be farmed gets one if, and only if, it would be lost as things stand, within ten years and by
+  the end of year 40. No band's forecast has a thaw, flood, frost or draining after that.
 - Given a farmable band's forecast, the list of bands warns of whichever danger comes first.
 - The next harvest that's forecast is what the farms will grow if the year is ended now.
 - The food is found to be short this year just when the workers outnumber the rations, or none is

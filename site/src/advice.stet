@@ -130,7 +130,7 @@ fn urgent(text: Str, about: Latitude) -> Advice { Advice { text, about, is_urgen
 fn way_to_cool(played: Game, at: Latitude) -> Str {
   if played.estate.count(:mirror, at) > 0 { return "Park a mirror." }
   if played.estate.count(:greenhouse, at) > 0 { return "Sell a greenhouse." }
-  if forecast.is_flooded_by_neighbors_aid(played.estate.bands, Int(at)) {
+  if forecast.is_flooded_by_neighbors_aid(played, Int(at)) {
     "The aid on its neighbors is warming it, so take that away or farm elsewhere."
   } else {
     "Nothing nearby can cool it in time, so farm elsewhere."

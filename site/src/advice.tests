@@ -6,7 +6,7 @@ import ./worlds { World }
 fn advice_after(plan: Str, world: World = :hibernia) -> Advice {
   orders = orders_in(plan)
   played = game.replay(world, orders[..orders.size - 1])
-  advise(played, forecast.outlooks(played.estate.bands))
+  advise(played, forecast.outlooks(played))
 }
 
 fn advice_in_year(year: Size, orders: Str = ".") -> Text {
@@ -69,7 +69,7 @@ fn floods_to_come(played: Game, at: Latitude) -> Int {
 
 // Does what the advice says about a flood, and returns false if there's nothing to do.
 fn follow_flood_advice(edit played: Game) -> Bool {
-  told = advise(played, forecast.outlooks(played.estate.bands))
+  told = advise(played, forecast.outlooks(played))
   at = told.about else return false
   if not (told.text.contains("will flood") or told.text.contains("under water")) { return false }
   for (remedy, item) in [("Park a mirror", Item.mirror), ("Sell a greenhouse", :greenhouse)] {
@@ -143,10 +143,10 @@ test "wherever the player begins, the opening advice points at a band that's wor
   var played = game.replay(world, [:add(:mirror, begun), :add(:mirror, begun)])
   while played.outcome() is none and played.estate.band(begun).temperature < 0 {
     for item in [Item.dust, :greenhouse] {
-      told = advise(played, forecast.outlooks(played.estate.bands))
+      told = advise(played, forecast.outlooks(played))
       if told.about is some(at) {
         expect world.plots(at) > 0
-        will_thaw = forecast.outlooks(played.estate.bands)[Int(at)].thaws is some(1..=2)
+        will_thaw = forecast.outlooks(played)[Int(at)].thaws is some(1..=2)
         expect will_thaw or forecast.tipping_point(played.estate.bands, Int(at)) is not none
       }
 

@@ -70,7 +70,7 @@ fn paint_on(canvas: HTMLCanvasElement) {
 fn description(chart: Plot) -> Text {
   (now, later) = (chart.as_it_stands[0], chart.as_it_stands[forecast.horizon])
   var text = "Temperature chart. It's {words.degrees(now)} now, and {words.degrees(later)} in {forecast.horizon} years."
-  if chart.outlook().floods is some(years) { text.add(" It floods {words.in_years(years)}.") }
-  if chart.outlook().refreezes is some(years) { text.add(" It refreezes {words.in_years(years)}.") }
+  if chart.outlook.floods is some(years) { text.add(" It floods {words.in_years(years)}.") }
+  if chart.outlook.refreezes is some(years) { text.add(" It refreezes {words.in_years(years)}.") }
   text
 }

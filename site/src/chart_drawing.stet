@@ -40,10 +40,8 @@ pub fn draw(pen: CanvasRenderingContext2D, shown: Plot, frame: Frame) {
   draw_line(pen, frame, shown.first_year(), shown.past, past_color, [])
   draw_dot(pen, frame.x(shown.year), frame.y(shown.as_it_stands[0]), past_color)
 
-  if shown.outlook().floods is some(years) { draw_warning(pen, frame, shown, years, "Floods") }
-  if shown.outlook().refreezes is some(years) {
-    draw_warning(pen, frame, shown, years, "Refreezes")
-  }
+  if shown.outlook.floods is some(years) { draw_warning(pen, frame, shown, years, "Floods") }
+  if shown.outlook.refreezes is some(years) { draw_warning(pen, frame, shown, years, "Refreezes") }
 }
 
 fn draw_zones(pen: CanvasRenderingContext2D, frame: Frame) {

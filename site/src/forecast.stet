@@ -5,8 +5,11 @@ import ./estate { Estate }
 import ./farming { flood_point }
 import ./game { Game, Order }
 
-// How far the chart and its warnings look ahead.
+// How far the chart looks ahead.
 pub const horizon = 10
+
+// How far the warnings look ahead, since nothing is told of a year that never comes.
+fn years_in_sight(played: Game) -> Size { min(horizon, played.years_left()) }
 
 // Long enough for a band that's near its tipping point to fall one way or the other.
 pub const century = 100
@@ -94,7 +97,7 @@ pub fn first_fall(temperatures: [Int], level: Int) -> Int? {
 // How many years away each turn in a band's fortunes is, if it's coming at all.
 pub data Outlook { thaws: Int?, refreezes: Int?, floods: Int?, drains: Int? }
 
-pub fn outlook(temperatures: [Int]) -> Outlook {
+fn outlook(temperatures: [Int]) -> Outlook {
   // A band that can be farmed now is never lost without a warning.
   claim if temperatures.size > 0 and 0 <= temperatures[0] < 2200 {
     (result.refreezes is none and result.floods is none) == temperatures.all(it => 0 <= it < 2200)
@@ -115,47 +118,61 @@ pub spec fn left_alone(bands: [Band], at: Int, years: Int) -> Int {
   climate.after_years(bands, years)[at].temperature
 }
 
-// Each turn is given for the first of the next ten years in which this very band takes it, and is
-// none only if there's no such year.
-pub spec fn is_outlook_of(outlook: Outlook, bands: [Band], at: Int) -> Bool {
-  require 0 <= at < bands.size
+// Each turn is given for the first of the next ten years, up to year 40, in which this very band
+// takes it, and is none only if there's no such year.
+pub spec fn is_outlook_of(outlook: Outlook, played: Game, at: Int) -> Bool {
+  require 0 <= at < played.estate.bands.size
 
-  is_first_turn(outlook.thaws, bands, at, 0, true)
-    and is_first_turn(outlook.refreezes, bands, at, 0, false)
-    and is_first_turn(outlook.floods, bands, at, 2200, true)
-    and is_first_turn(outlook.drains, bands, at, 2200, false)
+  is_first_turn(outlook.thaws, played, at, 0, true)
+    and is_first_turn(outlook.refreezes, played, at, 0, false)
+    and is_first_turn(outlook.floods, played, at, 2200, true)
+    and is_first_turn(outlook.drains, played, at, 2200, false)
 }
 
-spec fn is_first_turn(told: Int?, bands: [Band], at: Int, level: Int, is_rise: Bool) -> Bool {
-  require 0 <= at < bands.size
+spec fn is_first_turn(told: Int?, played: Game, at: Int, level: Int, is_rise: Bool) -> Bool {
+  require 0 <= at < played.estate.bands.size
 
-  told is none | some(1..=10) and every year in 1..=(told else 10) {
+  (bands, last) = (played.estate.bands, min(10, 40 - played.past.size))
+  (told is none or 1 <= (told else 0) <= last) and every year in 1..=(told else last) {
     (was, now) = (left_alone(bands, at, year - 1), left_alone(bands, at, year))
     (told == year) == if is_rise { was < level <= now } else { now < level <= was }
   }
 }
 
 // The outlook of each band, from north to south.
-pub fn outlooks(bands: [Band]) -> List<Outlook> {
-  claim result.size == bands.size and every at, told in result { is_outlook_of(told, bands, at) }
+pub fn outlooks(played: Game) -> List<Outlook> {
+  claim result.size == played.estate.bands.size
+  claim every at, told in result { is_outlook_of(told, played, at) }
 
-  future = as_it_stands(bands, horizon)
-  List.filled_by(bands.size, at => outlook(track(future, at)))
+  // A band that can be farmed now is never lost without a warning.
+  spec bands = played.estate.bands
+  claim every at, told in result {
+    if 0 <= bands[at].temperature < 2200 {
+      (told.floods is none and told.refreezes is none)
+        == every years in 0..=min(10, 40 - played.past.size) {
+          0 <= left_alone(bands, at, years) < 2200
+        }
+    }
+  }
+
+  future = as_it_stands(played.estate.bands, years_in_sight(played))
+  List.filled_by(played.estate.bands.size, at => outlook(track(future, at)))
 }
 
 // Whether taking the mirrors and greenhouses off a band's neighbors would spare it a year of flood.
 // Their dust stays, since the player can't take that back.
-pub fn is_flooded_by_neighbors_aid(bands: [Band], at: Size) -> Bool {
+pub fn is_flooded_by_neighbors_aid(played: Game, at: Size) -> Bool {
+  (bands, years) = (played.estate.bands, years_in_sight(played))
   var stripped: List<Band> = bands
   for beside, band in bands {
     if (beside - at).abs() == 1 { stripped[beside].aid = climate.Aid { dust: band.aid.dust } }
   }
 
-  years_flooded(stripped, at) < years_flooded(bands, at)
+  years_flooded(stripped, at, years) < years_flooded(bands, at, years)
 }
 
-fn years_flooded(bands: [Band], at: Size) -> Size {
-  track(as_it_stands(bands, horizon), at).count(temperature => temperature >= flood_point)
+fn years_flooded(bands: [Band], at: Size, years: Size) -> Size {
+  track(as_it_stands(bands, years), at).count(temperature => temperature >= flood_point)
 }
 
 // For each band, whether it's thawed and would stay so with no aid anywhere on the planet.

@@ -66,7 +66,9 @@ pub type Game {
     fed_everyone(@past[year], @estate.world) == (year >= @past.size - @full_harvests)
   }
   // Once it's too late to win, no order changes that.
-  claim every method { if old @is_too_late_to_win() { @is_too_late_to_win() } }
+  claim every method {
+    if old @is_too_late_to_win() { @is_too_late_to_win() }
+  }
 
 spec fn fed_everyone(year: YearRecord, world: World) -> Bool {
   year.workers == world.colonists and year.harvest >= world.colonists

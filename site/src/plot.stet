@@ -15,6 +15,7 @@ pub data Plot {
   with_dust_kept_up: List<Int>?,
   unaided: List<Int>?,
   tipping_point: Int?,
+  outlook: Outlook,
 }
 
 pub fn Plot.new(played: Game, at: Latitude) -> Plot {
@@ -36,7 +37,7 @@ pub fn Plot.new(played: Game, at: Latitude) -> Plot {
     temperature == forecast.left_alone(now, Int(at), years)
   }
 
-  claim forecast.is_outlook_of(result.outlook(), now, Int(at))
+  claim forecast.is_outlook_of(result.outlook, played, Int(at))
   claim if result.unaided is some(line) {
     line.size == 11 and every years, temperature in line {
       temperature == forecast.abandoned(now, Int(at), years)
@@ -54,15 +55,17 @@ pub fn Plot.new(played: Game, at: Latitude) -> Plot {
   claim result.tipping_point == forecast.tipping_point(now, Int(at)).map(point => Int(point))
 
   // Nothing is told of a year that never comes.
-  spec told = result.outlook()
+  spec told = result.outlook
   claim every turn in [told.thaws, told.refreezes, told.floods, told.drains] {
     if turn is some(years) { played.past.size + years <= 40 }
   }
 
   // A band that can be farmed gets a warning if, and only if, it's about to be lost.
   claim if 0 <= now[Int(at)].temperature < 2200 {
-    (result.outlook().floods is none and result.outlook().refreezes is none)
-      == every years in 0..=10 { 0 <= forecast.left_alone(now, Int(at), years) < 2200 }
+    (result.outlook.floods is none and result.outlook.refreezes is none)
+      == every years in 0..=min(10, 40 - played.past.size) {
+        0 <= forecast.left_alone(now, Int(at), years) < 2200
+      }
   }
 
   (bands, index) = (played.estate.bands, Int(at))
@@ -78,6 +81,7 @@ pub fn Plot.new(played: Game, at: Latitude) -> Plot {
     ),
     unaided: if_apart(track(forecast.unaided(bands)[..=horizon], index), as_it_stands),
     tipping_point: forecast.tipping_point(bands, index).map(point => Int(point)),
+    outlook: forecast.outlooks(played)[index],
   }
 }
 
@@ -89,8 +93,6 @@ fn if_apart(line: [Int], other: [Int]) -> List<Int>? {
   is_apart = any year in 0..line.size { (line[year] - other[year]).abs() >= degree }
   if is_apart { line } else { none }
 }
-
-pub fn Plot.outlook(self) -> Outlook { forecast.outlook(@as_it_stands) }
 
 pub fn Plot.first_year(self) -> Int { @year - @past.size + 1 }
 

@@ -17,7 +17,7 @@ pub live fastest_wins = @saved.value.fastest_wins
 pub var selected = Latitude.equator
 
 pub live future = forecast.as_it_stands(@current.estate.bands, forecast.horizon)
-pub live outlooks = forecast.outlooks(@current.estate.bands)
+pub live outlooks = forecast.outlooks(@current)
 pub live holds_unaided = forecast.holds_unaided(@current.estate.bands)
 pub live next_harvest = forecast.next_harvest(@current.estate)
 
