@@ -6,9 +6,9 @@ year. Once a band passes its tipping point it stays thawed by itself, and you ca
 people, and move your mirrors on before they flood it. You win when everyone is awake and three
 harvests in a row have been enough for them all.
 
-The chart forecasts ten years for the chosen band, and warns of floods and refreezing. There are
-three worlds and no chance. Undo takes back an order or a step back in time, though not a new game.
-The game is kept in the browser, and Help lists the keys.
+The chart forecasts ten years for the chosen band, warns of floods and refreezing, and dims what
+comes after the end of year 40. There are three worlds and no chance. Undo takes back an order or a
+step back in time, though not a new game. The game is kept in the browser, and Help lists the keys.
 
     stet run --watch    # serves it at http://127.0.0.1:8080
     stet test           # needs Node 22.15 or later, and Chromium

@@ -23,6 +23,7 @@ fn color_at(
 
 const white = (255, 255, 255)
 const amber = (255, 196, 107)
+const dimmed_amber = (106, 85, 56)
 const red = (255, 141, 122)
 
 // The temperatures here come from a separate model of the README's formula.
@@ -144,6 +145,18 @@ test "a flood at the end of year 40 is warned of, and one a year later isn't" {
   expect tab.texts(css("#band-equator .outlook")) == ["Holds unaided"]
   expect tab.attribute(css("#chart"), "aria-label")
     == "Temperature chart. It's 16.5° now, and 22.2° in 10 years."
-  (r, g, b) = color_at(tab, (27, 45), (-20, 30), 42, 22.09)
-  expect r > g > b + 20 and r - g < g - b
+  expect color_at(tab, (27, 45), (-20, 30), 42, 22.09, nudge: 2.0) == dimmed_amber
+}
+
+test "the chart keeps its line, and dims it after the end of year 40" {
+  set_time_limit(120s)
+  tab = open_game(plan: quiet_until(31))
+  expect color_at(tab, (23, 41), (-20, 30), 41, 16.52, nudge: -3.0) == amber
+  for year in 32..=40 {
+    tab.click("End year")
+    years = (year - 8, year + 10)
+    expect color_at(tab, years, (-20, 30), 41, 16.52, nudge: -3.0) == amber
+    expect color_at(tab, years, (-20, 30), 41, 16.52, nudge: 3.0) == dimmed_amber
+    expect color_at(tab, years, (-20, 30), year + 10, 16.52, nudge: -3.0) == dimmed_amber
+  }
 }

@@ -3,6 +3,7 @@ import browser
 import math { tau }
 import ./climate { degree }
 import ./farming
+import ./game
 import ./plot { Frame, Plot }
 import ./words
 
@@ -38,6 +39,7 @@ pub fn draw(pen: CanvasRenderingContext2D, shown: Plot, frame: Frame) {
 
   draw_line(pen, frame, shown.year, shown.as_it_stands, forecast_color, [])
   draw_line(pen, frame, shown.first_year(), shown.past, past_color, [])
+  dim_after_the_end(pen, frame)
   draw_dot(pen, frame.x(shown.year), frame.y(shown.as_it_stands[0]), past_color)
 
   if shown.outlook.floods is some(years) { draw_warning(pen, frame, shown, years, "Floods") }
@@ -129,6 +131,14 @@ fn draw_line(
   }
 
   pen.stroke()
+}
+
+// A year's mark is at its start, so the last year ends at the mark of the one after.
+fn dim_after_the_end(pen: CanvasRenderingContext2D, frame: Frame) {
+  if frame.last_year <= game.last_year + 1 { return }
+  left = frame.x(game.last_year + 1)
+  pen.fill_style = "rgb(7 11 22 / 0.6)"
+  pen.fill_rect(left, frame.top, frame.right - left, frame.bottom - frame.top)
 }
 
 fn draw_dot(pen: CanvasRenderingContext2D, x: F64, y: F64, color: Str) {
