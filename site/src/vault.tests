@@ -1,5 +1,5 @@
 import test_tabs { BrowserTab, css }
-import ./helpers { first_years, open_game }
+import ./helpers { first_years, open_game, quiet_until }
 
 with test_tabs
 
@@ -52,4 +52,38 @@ test "a colony that ran out of food isn't told that it has plenty" {
   tab = open_game(plan: "w108\n.")
   tab.click("Look at the planet")
   expect tab.texts(css("#food dd")) == ["0", "Short this year"]
+}
+
+fn food_note(tab: BrowserTab) -> Text { tab.texts(css("#food .note")).join("") }
+
+test "from year 31, food that will last through year 40 is enough to the end" {
+  set_time_limit(120s)
+  tab = open_game(plan: quiet_until(30))
+  expect food_note(tab) == "Enough for 10+ years"
+  tab.click("End year")
+  expect food_note(tab) == "Enough to the end"
+
+  for _ in 31..36 { tab.click("End year") }
+  expect census(tab) == "30 awake + 270 asleep = 300"
+  expect tab.texts(css(".stores dd"))[2..] == ["320", "Enough to the end", "40", "30 to feed"]
+  for (count, lasts) in [(60, "to the end"), (70, "for 4 years")] {
+    tab.type("Sleepers to wake", "{count}")
+    expect tab.texts(css("#wake-note"))
+      == ["+{2 * count} credits a year. Food is then enough {lasts}."]
+    tab.click("Wake {count}")
+    expect food_note(tab) == "Enough {lasts}"
+    tab.click("Undo")
+  }
+}
+
+test "the note by Wake raises no alarm over food that lasts just to the end" {
+  set_time_limit(120s)
+
+  // There are 350 rations and a harvest of 40, which feed 195 for two years.
+  tab = open_game(plan: quiet_until(39))
+  tab.type("Sleepers to wake", "165")
+  expect tab.is_visible("+330 credits a year. Food is then enough to the end.")
+  expect tab.count(css(".vault .alarm")) == 0
+  tab.type("Sleepers to wake", "166")
+  expect tab.texts(css(".vault .alarm")) == ["+332 credits a year. Food is then enough for 1 year."]
 }
