@@ -1,5 +1,5 @@
 import test_tabs { BrowserTab, css }
-import ./helpers { first_years, open_game, quiet_until }
+import ./helpers { first_years, open_game, orders_in, quiet_until }
 
 with test_tabs
 
@@ -86,4 +86,26 @@ test "the note by Wake raises no alarm over food that lasts just to the end" {
   expect tab.count(css(".vault .alarm")) == 0
   tab.type("Sleepers to wake", "166")
   expect tab.texts(css(".vault .alarm")) == ["+332 credits a year. Food is then enough for 1 year."]
+}
+
+// The game is played out first, to see whether anyone goes hungry. These run out of food in year
+// 41, in year 40, and for good in year 38.
+test "in each of the last years, and after them, the rations warn only of a hunger that comes" {
+  set_time_limit(240s)
+  plan = quiet_until(36) + each("\nw60\n.\n.\n.\n.", "\nw70\n.\n.\n.\n.", "\nw130 +6m4\n.\n.")
+  past = game.replay(:hibernia, orders_in(plan)).past
+  first_hungry = past.find_where(year => year.unfed > 0)
+  tab = open_game(plan: plan.lines()[..36].join("\n"))
+  for years_over in 36..=past.size {
+    if years_over > 36 { tab.press("e") }
+    expected = match first_hungry.map(hungry => hungry - years_over) {
+      none => "Enough to the end"
+      some(years) if years > 0 => "Enough for {years.with_noun("year", "years")}"
+      some(_) => "Short this year"
+    }
+
+    expect food_note(tab) == expected
+    is_alarming = first_hungry is some(hungry) and hungry - years_over <= 2
+    expect tab.count(css("#food .alarm")) == if is_alarming { 1 } else { 0 }
+  }
 }
