@@ -55,6 +55,8 @@ Where the brief was silent, these were decided:
 - A thaw, flood, frost or draining is told only if it comes by the end of year 40, and the advice
   blames a flood on the neighbors' aid only if taking that away helps by then. "Holds unaided" and
   the tipping point keep their century.
+- From year 31, food that will last through year 40 reads "Enough to the end". Once that year is
+  over, it still does if everyone was fed in it, and otherwise reads "Short this year".
 
 The advice gives the first of these that applies:
 
@@ -114,8 +116,8 @@ The advice gives the first of these that applies:
   the end of year 40. No band's forecast has a thaw, flood, frost or draining after that.
 - Given a farmable band's forecast, the list of bands warns of whichever danger comes first.
 - The next harvest that's forecast is what the farms will grow if the year is ended now.
-- The food is found to be short this year just when the workers outnumber the rations, or none is
-  awake.
+- Until year 40 is over, the food is found to be short this year just when the workers outnumber the
+  rations, or none is awake. It's never said to run out after year 40.
 
 **The advice, while a game is on**
 

@@ -322,7 +322,7 @@ pub fn next_harvest(now: Estate) -> Size {
 
 // How many years everyone is fed for, if `woken` more are woken now and nothing else is done. It's
 // none if the food lasts past the horizon.
-pub fn years_of_food(colony_now: Colony, estate_now: Estate, woken: Int = 0) -> Int? {
+fn years_of_food(colony_now: Colony, estate_now: Estate, woken: Int = 0) -> Int? {
   // Food is said to last if, and only if, there are workers and this year's rations for them.
   claim if woken == 0 {
     (result != some(0)) == (1 <= colony_now.awake <= colony_now.food)
@@ -340,4 +340,28 @@ pub fn years_of_food(colony_now: Colony, estate_now: Estate, woken: Int = 0) -> 
   }
 
   none
+}
+
+// What the player is told of the food. `years(0)` means that it's short this year.
+pub type Supply = years(Int) | past_horizon | to_the_end
+
+pub fn supply(played: Game, woken: Int = 0) -> Supply {
+  // No hunger is told of a year that never comes, and the end isn't promised from beyond the
+  // horizon.
+  claim if result is :years(count) and count > 0 { played.year() + count <= 40 }
+  claim if result == :to_the_end { played.year() >= 31 }
+  claim if result == :past_horizon { played.year() <= 30 }
+  claim if woken == 0 and played.year() <= 40 {
+    (result != :years(0)) == (1 <= played.colony.awake <= played.colony.food)
+  }
+
+  // There's no year to come, so this says how the last one went.
+  if played.years_left() == 0 {
+    return if played.past[game.last_year - 1].unfed == 0 { :to_the_end } else { :years(0) }
+  }
+
+  match years_of_food(played.colony, played.estate, woken: woken) {
+    some(count) if count < played.years_left() => :years(count)
+    else => if played.years_left() <= horizon { :to_the_end } else { :past_horizon }
+  }
 }

@@ -1,5 +1,5 @@
 import ./game { Game, Order }
-import ./helpers { first_years, game_after, orders_in }
+import ./helpers { first_years, game_after, orders_in, quiet_until }
 import ./worlds { World }
 
 fn with_equator_at(temperature: Temperature) -> List<Band> {
@@ -97,4 +97,21 @@ test "waking people shortens the years of food" {
   expect years_of_food(start.colony, start.estate) == 10
   expect years_of_food(start.colony, start.estate, woken: 28) == 3
   expect years_of_food(start.colony, start.estate, woken: 108) == 1
+}
+
+type LateYear = Int where 28 <= it <= 40
+
+test "food is enough to the end just when nobody will go hungry, from year 31" (
+  year: LateYear,
+  detour: List<Order>,
+  count: u8,
+) {
+  var played = game.replay(:hibernia, orders_in(quiet_until(year)) + detour)
+  if played.outcome() is not none { return }
+  (told, now) = (supply(played, woken: count), played.year())
+  _ = played.apply(:wake(count))
+  while played.apply(:end_year) {}
+  fed_for = played.past[now - 1..].find_where(record => record.unfed > 0)
+  expect (told == :to_the_end) == (now >= 31 and fed_for is none)
+  if fed_for is some(years) and years <= horizon { expect told == :years(years) }
 }

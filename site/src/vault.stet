@@ -1,6 +1,6 @@
 // The bar along the bottom: who's awake, what they have to eat, and the button that ends the year.
 import icons { Icon }
-import ./forecast
+import ./forecast { Supply }
 import ./game
 import ./session
 
@@ -38,20 +38,20 @@ view Census() {
 }
 
 view Stores() {
-  live lasts = forecast.years_of_food(@colony, session.current.estate)
+  live lasts = forecast.supply(session.current)
 
   <dl class="stores">
     <div id="credits">
       <dt>"Credits"</dt>
       <dd>{session.current.estate.credits.with_commas()}</dd>
       <dd class="note">
-        if @lasts == 0 { "No pay this year" } else { "+{game.wage * @colony.awake} a year" }
+        if @lasts == :years(0) { "No pay this year" } else { "+{game.wage * @colony.awake} a year" }
       </dd>
     </div>
     <div id="food">
       <dt>"Rations"</dt>
       <dd>{@colony.food.with_commas()}</dd>
-      <dd class="note" class.alarm={@lasts is some(0..=2)}>{supply(@lasts)}</dd>
+      <dd class="note" class.alarm={@lasts is :years(0..=2)}>{supply(@lasts)}</dd>
     </div>
     <div id="harvest">
       <dt>"Next harvest"</dt>
@@ -61,11 +61,12 @@ view Stores() {
   </dl>
 }
 
-fn supply(years: Int?) -> Text {
-  match years {
-    none => "Enough for {forecast.horizon}+ years"
-    some(0) => "Short this year"
-    some(count) => "Enough for {count.with_noun("year", "years")}"
+fn supply(lasts: Supply) -> Text {
+  match lasts {
+    :to_the_end => "Enough to the end"
+    :past_horizon => "Enough for {forecast.horizon}+ years"
+    :years(0) => "Short this year"
+    :years(count) => "Enough for {count.with_noun("year", "years")}"
   }
 }
 
@@ -75,7 +76,7 @@ view Waking() {
   // Until the slider is moved, it offers as many as the next harvest has food to spare for.
   live most = if session.is_over { 0 } else { @colony.wakeable() }
   live count = min(@chosen else max(session.next_harvest - @colony.awake, 1), @most)
-  live lasts = forecast.years_of_food(@colony, session.current.estate, woken: @count)
+  live lasts = forecast.supply(session.current, woken: @count)
 
   <div class="waking">
     <input
@@ -90,7 +91,7 @@ view Waking() {
     <button id="wake" class="small" disabled={@count == 0} on.click={session.give(:wake(@count))}>
       if @count == 0 { "Wake" } else { "Wake {@count}" }
     </button>
-    <p id="wake-note" class="note" class.alarm={@count > 0 and @lasts is some(0..=2)}>
+    <p id="wake-note" class="note" class.alarm={@count > 0 and @lasts is :years(0..=2)}>
       if @colony.asleep == 0 {
         "The vault is empty."
       } else if session.is_over {
