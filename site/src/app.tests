@@ -131,3 +131,10 @@ test "random clicks never break the page or lose a colonist" {
     expect (awake.to_int() else 0) + (asleep.to_int() else 0) == all.to_int()
   }
 }
+
+test "a band that relies on its neighbors' aid isn't said to have its own" {
+  set_time_limit(120s)
+  tab = open_game(world: :ember, plan: first_years(:ember, 21) + "\n-6m1 -4g1")
+  expect tab.texts(css("#band-north_barrens .holdings")) == ["5 farm"]
+  expect tab.texts(css("#band-north_barrens .outlook")) == ["Needs aid"]
+}
