@@ -56,6 +56,9 @@ pub fn status(temperature: climate.Temperature, outlook: Outlook, holds_unaided:
   claim result.is_warning == (temperature >= 2200 or (is_farmable and is_in_danger))
   claim (result.text == "Holds unaided") == (is_farmable and holds_unaided and not is_in_danger)
 
+  // This isn't told whose aid keeps a band thawed, so it doesn't say.
+  claim (result.text == "Needs aid") == (is_farmable and not holds_unaided and not is_in_danger)
+
   // The warning is of whichever danger comes first.
   claim if is_farmable
       and outlook.floods is some(years)
