@@ -21,10 +21,7 @@ It's written in Stet, whose pages are experimental. It has been tried only in Ch
 
 1. **Should a new game be undoable?** Choosing a world replaces the game for good. The dialog warns
    of that while a game is on, but not for a lost one, which could still be wound back.
-2. **Should "Can't hold unaided" be softer?** It's said of a band that could come to hold, by being
-   flooded until a neighbor thaws too. And "Needs its aid" can be said of a band that has none, and
-   relies on its neighbors' aid.
-3. **Should a saved game record its rules?** It's replayed, so a change to a rule's numbers changes
+2. **Should a saved game record its rules?** It's replayed, so a change to a rule's numbers changes
    it without warning. One that can't be read gives way to a new game, also without warning.
 
 ## The rules
@@ -49,6 +46,7 @@ Where the brief was silent, these were decided:
 - Nobody dies, since the head count has to add up. Workers who get no ration go back to sleep, and
   nobody earns that year. The game is lost if they all do, or when year 40 ends without a win.
 - "Holds unaided" means that a band would stay thawed for a century with no aid on the whole planet.
+  Any other farmable band with no warning "Needs aid", which may be its neighbors'.
 - A band's tipping point is the lowest temperature from which it would be thawed at the end of that
   century, starting with its neighbors as they are. The chart says "Can't hold unaided" if that
   would take more than both 22° and the band's own temperature.

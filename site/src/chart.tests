@@ -51,7 +51,7 @@ test "taking the aid from a band that needs it brings a warning, which comes tru
   tab.click(css("#band-south_barrens"))
   expect tab.is_visible("Can't hold unaided")
   for _ in 0..6 { tab.click("Park") }
-  expect tab.texts(css("#band-south_barrens .outlook")) == ["Needs its aid"]
+  expect tab.texts(css("#band-south_barrens .outlook")) == ["Needs aid"]
   for _ in 0..4 { tab.click("Sell +12") }
   expect tab.texts(css("#band-south_barrens .outlook")) == ["Refreezes in 3 years"]
   expect color_at(tab, (11, 29), (-50, 30), 22, -1.27) == red

@@ -78,7 +78,7 @@ pub fn status(temperature: climate.Temperature, outlook: Outlook, holds_unaided:
     :thawed if outlook.floods is some(years) and years <= (outlook.refreezes else years) =>
       warning("Floods {in_years(years)}")
     :thawed if outlook.refreezes is some(years) => warning("Refreezes {in_years(years)}")
-    :thawed => Status { text: if holds_unaided { "Holds unaided" } else { "Needs its aid" } }
+    :thawed => Status { text: if holds_unaided { "Holds unaided" } else { "Needs aid" } }
     :frozen | :melting if outlook.thaws is some(years) => Status { text: "Thaws {in_years(years)}" }
     :melting => Status { text: "Patchy ice" }
     :frozen => Status { text: "Frozen" }
