@@ -77,3 +77,16 @@ test "the ending speaks of a lone survivor as one colonist" {
   expect tab.texts(css("#ending-story"))
     == ["1 colonist is awake, and 299 will sleep on until another dawn."]
 }
+
+const lost_game_warning = "Choosing one replaces your last game, which could still be wound back."
+
+test "choosing a world warns that a lost game could still be wound back" {
+  set_time_limit(120s)
+  tab = open_game(world: :ember, plan: "+2m4 +5d4 w18\n+1d4 +2g4\n+1d4 +2g4\n.")
+  tab.click("End year")
+  tab.click("Choose a world")
+  expect tab.texts(css(".worlds footer p")) == [lost_game_warning]
+  tab.click("Cancel")
+  tab.click("Undo")
+  expect tab.texts(css("#year")) == ["Ember · Year 5 of 40"]
+}
