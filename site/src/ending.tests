@@ -1,5 +1,5 @@
-import test_tabs { css }
-import ./helpers { first_years, open_game }
+import test_tabs { BrowserTab, css }
+import ./helpers { first_years, open_game, quiet_until }
 
 with test_tabs
 
@@ -89,4 +89,30 @@ test "choosing a world warns that a lost game could still be wound back" {
   tab.click("Cancel")
   tab.click("Undo")
   expect tab.texts(css("#year")) == ["Ember · Year 5 of 40"]
+}
+
+// Each game is a year from its end.
+test "a game is never replaced without a warning, unless it's won or hasn't begun" {
+  set_time_limit(240s)
+  (plan, is_won) =
+    each((Text("w108"), false), (quiet_until(40), false), (first_years(:hibernia, 22), true))
+  playing: List<Text> = ["Choosing one ends the game that you're playing."]
+  tab = open_game(plan: plan)
+  expect warnings_on_new_game(tab) == playing
+  tab.click("End year")
+  tab.click("Look at the planet")
+  expect warnings_on_new_game(tab) == if is_won { [] } else { [lost_game_warning] }
+
+  tab.click("Back a year")
+  expect warnings_on_new_game(tab) == playing
+  tab.click("New game")
+  tab.click(css("#world-thule"))
+  expect warnings_on_new_game(tab).is_empty()
+}
+
+fn warnings_on_new_game(tab: BrowserTab) -> List<Text> {
+  tab.click("New game")
+  warnings = tab.texts(css(".worlds footer p"))
+  tab.click("Cancel")
+  warnings
 }
