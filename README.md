@@ -8,7 +8,8 @@ harvests in a row have been enough for them all.
 
 The chart forecasts ten years for the chosen band, warns of floods and refreezing, and dims what
 comes after the end of year 40. There are three worlds and no chance. Undo takes back an order or a
-step back in time, though not a new game. The game is kept in the browser, and Help lists the keys.
+step back in time, though not a new game, so choosing a world warns of a game that's on or lost. The
+game is kept in the browser, and Help lists the keys.
 
     stet run --watch    # serves it at http://127.0.0.1:8080
     stet test           # needs Node 22.15 or later, and Chromium
@@ -19,9 +20,7 @@ It's written in Stet, whose pages are experimental. It has been tried only in Ch
 
 ## Questions for the owner
 
-1. **Should a new game be undoable?** Choosing a world replaces the game for good. The dialog warns
-   of that while a game is on, but not for a lost one, which could still be wound back.
-2. **Should a saved game record its rules?** It's replayed, so a change to a rule's numbers changes
+1. **Should a saved game record its rules?** It's replayed, so a change to a rule's numbers changes
    it without warning. One that can't be read gives way to a new game, also without warning.
 
 ## The rules

@@ -78,8 +78,12 @@ pub view WorldPicker(on.close) {
         </button>
       }
       <footer>
-        if session.can_undo and not session.is_over {
-          <p>"Choosing one ends the game that you're playing."</p>
+        match session.current.outcome() {
+          none => if session.can_undo { <p>"Choosing one ends the game that you're playing."</p> }
+          some(:all_asleep | :out_of_time) => <p>
+            "Choosing one replaces your last game, which could still be wound back."
+          </p>
+          some(:won) => {}
         }
         <button autofocus on.click={on.close()}>"Cancel"</button>
       </footer>
