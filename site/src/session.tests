@@ -1,7 +1,7 @@
 // The proofs start from the saved list of orders. These tests see that the page puts in that list
 // just what the player asked for.
 import json
-import test_tabs { BrowserTab, css }
+import test_tabs { BrowserTab, css, open_tab }
 import ./helpers { SavedGame, first_years, open_game, orders_in }
 
 with test_tabs
@@ -48,4 +48,34 @@ test "ending a year saves that order alone, in every year up to the last" {
   tab = open_game(world: world, plan: plan)
   for _ in 7..40 { tab.press("e") }
   expect saved_orders(tab) == orders_in(plan + "\n.".repeat(33))
+}
+
+const notice = "Your saved game couldn't be read. Playing will replace it."
+
+fn open_saved_text(text: Str) -> BrowserTab {
+  tab = open_game()
+  tab.store(:local, "cold-planet.campaign", text)
+  tab.reload()
+  tab
+}
+
+test "a save that can't be read is kept, with a notice, until the player gives an order" {
+  set_time_limit(120s)
+  tab = open_saved_text("garbage")
+  expect tab.is_visible("Hibernia · Year 1 of 40") and tab.is_visible(notice)
+  tab.click(css("#band-north_tropic"))
+  tab.reload()
+  expect tab.is_visible(notice) and tab.stored(:local, "cold-planet.campaign") == "garbage"
+
+  tab.click("Spread for 6")
+  expect not tab.is_visible(notice)
+  tab.reload()
+  expect tab.texts(css("#dust .count")) == ["1/5"] and not tab.is_visible(notice)
+}
+
+test "a first visit has no notice" {
+  set_time_limit(120s)
+  tab = open_tab("/")
+  tab.click("Begin")
+  expect tab.is_visible("Hibernia · Year 1 of 40") and not tab.is_visible(notice)
 }
