@@ -1,7 +1,7 @@
 // The proofs start from the saved list of orders. These tests see that the page puts in that list
 // just what the player asked for.
 import json
-import test_tabs { BrowserTab, css, open_tab }
+import test_tabs { BrowserTab, css, open_tab, wait }
 import ./helpers { SavedGame, first_years, open_game, orders_in }
 
 with test_tabs
@@ -78,4 +78,42 @@ test "a first visit has no notice" {
   tab = open_tab("/")
   tab.click("Begin")
   expect tab.is_visible("Hibernia · Year 1 of 40") and not tab.is_visible(notice)
+}
+
+test "nothing but an order or a choice of world replaces an unreadable save" {
+  set_time_limit(240s)
+  text = each("garbage", "", `{"world":"thule","orders":["end_y`, `{"world":"mars","orders":[]}`)
+  tab = open_saved_text(text)
+
+  // The rules refuse a farm on ice, and there's nothing to park, sell or undo.
+  for key in ["f", "shift+m", "shift+g", "ctrl+z", "w"] { tab.press(key) }
+  tab.type("Sleepers to wake", "5")
+  for dialog in ["Help", "Logbook", "New game"] {
+    tab.click(dialog)
+    tab.press("escape")
+  }
+
+  expect tab.is_visible(notice) and tab.stored(:local, "cold-planet.campaign") == text
+}
+
+// Hibernia is the world that already stands in for the save, so choosing it changes nothing else.
+test "any order or choice of world replaces an unreadable save, and takes the notice from every tab" {
+  set_time_limit(240s)
+  tab = open_saved_text("garbage")
+  other = open_tab("/")
+  other.set_frame_rate(2)
+  expect tab.is_visible(notice) and other.is_visible(notice)
+  choice = each("End year", "Wake 1", "hibernia", "ember")
+  if World.from_name(choice) is not none {
+    tab.click("New game")
+    tab.click(css("#world-{choice}"))
+  } else {
+    tab.click(choice)
+  }
+
+  wait(1s)
+  expect not tab.is_visible(notice) and not other.is_visible(notice)
+  shown = tab.texts(css("#year, #census"))
+  tab.reload()
+  expect not tab.is_visible(notice) and tab.texts(css("#year, #census")) == shown
 }
