@@ -11,6 +11,9 @@ comes after the end of year 40. There are three worlds and no chance. Undo takes
 step back in time, though not a new game, so choosing a world warns of a game that's on or lost. The
 game is kept in the browser, and Help lists the keys.
 
+If the saved game can't be read, the page says so and shows a new one. The notice and the saved text
+are kept until the player chooses a world, or gives an order that's allowed.
+
     stet run --watch    # serves it at http://127.0.0.1:8080
     stet test           # needs Node 22.15 or later, and Chromium
     stet prove
@@ -21,7 +24,7 @@ It's written in Stet, whose pages are experimental. It has been tried only in Ch
 ## Questions for the owner
 
 1. **Should a saved game record its rules?** It's replayed, so a change to a rule's numbers changes
-   it without warning. One that can't be read gives way to a new game, also without warning.
+   it without warning.
 
 ## The rules
 

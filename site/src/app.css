@@ -19,6 +19,11 @@
 .tools { display: flex; margin-left: auto }
 .planet { grid-area: planet; display: grid; grid-template-rows: minmax(0, 1fr) auto }
 
+/* A notice has a row of its own, under the top bar's. */
+.alert { flex-basis: 100%; order: 2; padding-block: 6px }
+.top:has(.alert) { flex-wrap: wrap }
+.game:has(.top .alert) { min-height: 690px }
+
 @media (width <= 1000px) {
   .game {
     grid-template: "top" "planet" "band" "vault" / minmax(0, 1fr);

@@ -95,6 +95,9 @@ view TopBar() {
       <Tool label="New game" icon={icons.orbit} on.click={choose_world()}/>
       <Tool label="Help" icon={icons.circle_question_mark} on.click={@overlay = :briefing}/>
     </div>
+    if session.is_save_unreadable {
+      <p class="alert warning" role="alert">"Your saved game couldn't be read. Playing will replace it."</p>
+    }
   </header>
 }
 

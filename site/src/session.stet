@@ -14,6 +14,9 @@ pub live is_over = @current.outcome() is not none
 pub live can_undo = @saved.value.can_undo()
 pub live fastest_wins = @saved.value.fastest_wins
 
+// A new game stands in for such a save. Playing ends the notice, even if nothing could be saved.
+pub live is_save_unreadable = @saved.is_unreadable and not @saved.has_failed
+
 pub var selected = Latitude.equator
 
 pub live future = forecast.as_it_stands(@current.estate.bands, forecast.horizon)
@@ -34,6 +37,9 @@ pub fn end_year() {
 }
 
 pub fn start(world: World) {
+  // A slot writes only a change, and the chosen world may be the one that stands in for an
+  // unreadable save. So an order replaces that save first, and the new game then drops it.
+  if @saved.is_unreadable { give(:end_year) }
   @saved.change(it => it.start(world))
   @selected = :equator
 }

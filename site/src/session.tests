@@ -117,3 +117,12 @@ test "any order or choice of world replaces an unreadable save, and takes the no
   tab.reload()
   expect not tab.is_visible(notice) and tab.texts(css("#year, #census")) == shown
 }
+
+test "an order ends the notice, even when there's no room to save it" {
+  set_time_limit(120s)
+  tab = open_saved_text("garbage")
+  tab.set_storage_full(true)
+  expect tab.is_visible(notice)
+  tab.click("Spread for 6")
+  expect tab.texts(css("#dust .count")) == ["1/5"] and not tab.is_visible(notice)
+}
