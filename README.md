@@ -21,11 +21,6 @@ are kept until the player chooses a world, or gives an order that's allowed.
 
 It's written in Stet, whose pages are experimental. It has been tried only in Chromium.
 
-## Questions for the owner
-
-1. **Should a saved game record its rules?** It's replayed, so a change to a rule's numbers changes
-   it without warning.
-
 ## The rules
 
 Each year, a band at T °C warms by a tenth of a degree for each watt of
@@ -40,6 +35,11 @@ year. The ice goes evenly between −10° and 0°.
 - A farm grows 4 rations at 0°, rising to 10 at 12°, by the temperature at the end of the year. Below
   0° it grows nothing. From 22° it grows nothing, and the band loses a farm each year.
 - A worker eats one ration as the year begins, and earns 2 credits.
+
+**The three worlds' numbers and the prices are fixed.** A saved game is a list of orders that's
+replayed, and doesn't record its rules, so changing any of them would change saved games. That means
+each world's colonists, each band's plots and sunlight, and these prices: dust 6, a farm 30, a
+greenhouse 24 and 12 back when it's sold, and a mirror 40 and 5 more for each one bought before it.
 
 Where the brief was silent, these were decided:
 
@@ -144,7 +144,7 @@ Each world's sunlight, plots and colonists, the prices, how many more years the 
 records of wins, the goals, the news, the advice's other words and tips, the chart's scale, when
 its dust line is left out, and all that the page shows.
 
-Tests play each world to a win. In the page, they read back what's saved after buying aid on every
+Tests spell out every one of the fixed numbers and prices, and play each world to a win. In the page, they read back what's saved after buying aid on every
 band and after ending years up to the fortieth on every world. They also read back the page's
 figures, each band's warnings and tipping point, and pixels of the globe and the chart. The domes
 and town lights on the globe have only been looked at.
@@ -160,8 +160,6 @@ It's all in site/src.
 | campaign, session, keys | The saved list of orders, and the page's state |
 | noise, terrain, surface, sphere, sky, works, chart_drawing | The two canvases' pictures |
 | app, and the files that have a style sheet | The views |
-
-A saved game is a list of orders that's replayed, so changing a rule's numbers changes saved games.
 
 The page uses Stet's look, icons, dialogs, toasts, tooltips and shortcuts, and extra/data_table for
 the logbook. The list of bands isn't a data table, since its rows are buttons that have to stay level

@@ -9,7 +9,8 @@ pub Item is Json
 
 const first_credits = 120
 
-// Each new mirror costs more than the last, so it pays to move the old ones about.
+// The prices are fixed, since saved games are replayed with them. Each new mirror costs more than
+// the last, so it pays to move the old ones about.
 const first_mirror_price = 40
 const mirror_price_rise = 5
 const dust_price = 6

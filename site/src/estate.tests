@@ -53,3 +53,18 @@ test "a flood spoils the crop and takes one farm a year" {
     expect estate.count(:farm, :equator) == farms_left
   }
 }
+
+// A saved game is replayed, so changing any of these would change it.
+test "the prices, and the room for aid on a band, are fixed" {
+  var estate = Estate(each(World.all))
+  estate.earn(100_000)
+  expect [Item.dust, :greenhouse, :farm].map(item => estate.price(item)) == [6, 24, 30]
+  expect greenhouse_refund == 12
+  for at in Latitude.all {
+    expect [Item.dust, :mirror, :greenhouse].map(item => Int(estate.limit(item, at))) == [5, 6, 4]
+    for aimed in 0..6 {
+      expect estate.price(:mirror) == 40 + 5 * (6 * Int(at) + aimed)
+      expect estate.add(:mirror, at)
+    }
+  }
+}

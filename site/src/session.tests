@@ -126,3 +126,30 @@ test "an order ends the notice, even when there's no room to save it" {
   tab.click("Spread for 6")
   expect tab.texts(css("#dust .count")) == ["1/5"] and not tab.is_visible(notice)
 }
+
+test "a farm on Thule's North Cap is still there after a reload" {
+  set_time_limit(120s)
+  tab = open_game(world: :thule, plan: first_years(:thule, 25) + "\n-3m1 -1g3 +1d0\n+1d0\n-1m7")
+  tab.click(css("#band-north_cap"))
+  tab.click("Sow for 30")
+  tab.reload()
+  tab.click(css("#band-north_cap"))
+  expect tab.is_visible("Thule · Year 29 of 40")
+  expect tab.texts(css("#band-north_cap .degrees, #farm .count")) == ["7.5°", "1/1"]
+}
+
+// This is written out, so that it doesn't follow a change to how games are saved.
+const earlier_save = `{"world":"ember","orders":[{"add":["mirror","equator"]},{"add":["greenhouse","north_tropic"]},{"add":["dust","north_cap"]},{"add":["dust","north_cap"]},{"wake":6},"end_year",{"remove":["mirror","equator"]},{"remove":["greenhouse","north_tropic"]},"end_year",{"wake":2}],"fastest_wins":[["thule",28]],"rewinds":[{"dropped":[{"add":["mirror","south_cap"]},"end_year"],"orders_since":1}]}`
+
+test "a game that an earlier version saved opens as it was left, with its records and its Undo" {
+  set_time_limit(120s)
+  tab = open_saved_text(earlier_save)
+  expect tab.texts(css("#year, #census")) == ["Ember · Year 3 of 40", "20 awake + 300 asleep = 320"]
+  expect tab.texts(css(".stores dd"))[..3] == ["128", "+40 a year", "84"]
+  expect tab.stored(:local, "cold-planet.campaign") == earlier_save and not tab.is_visible(notice)
+
+  for _ in 0..2 { tab.click("Undo") }
+  expect tab.texts(css("#year, #band-south_cap .holdings")) == ["Ember · Year 4 of 40", "1 mirror"]
+  tab.click("New game")
+  expect tab.is_visible("won in 28 years")
+}

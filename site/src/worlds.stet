@@ -1,4 +1,5 @@
-// The planets that can be played, and the nine bands that each is divided into.
+// The planets that can be played, and the nine bands that each is divided into. Their numbers
+// are fixed, since saved games are replayed on them.
 import json { Json }
 import ./climate { Band, Sunlight }
 import ./colony { Headcount }
