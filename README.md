@@ -144,10 +144,11 @@ Each world's sunlight, plots and colonists, the prices, how many more years the 
 records of wins, the goals, the news, the advice's other words and tips, the chart's scale, when
 its dust line is left out, and all that the page shows.
 
-Tests spell out every one of the fixed numbers and prices, and play each world to a win. In the page, they read back what's saved after buying aid on every
-band and after ending years up to the fortieth on every world. They also read back the page's
-figures, each band's warnings and tipping point, and pixels of the globe and the chart. The domes
-and town lights on the globe have only been looked at.
+Tests spell out every one of the fixed numbers and prices, and play each world to a win. In the page,
+they read back what's saved after buying aid on every band and after ending years up to the fortieth
+on every world, and open saves that are old or unreadable. They also read back the page's figures,
+each band's warnings and tipping point, and pixels of the globe and the chart, including which bands
+have domes and town lights. How many of those a band has isn't tested.
 
 ## The code
 

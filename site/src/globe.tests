@@ -1,4 +1,4 @@
-import test_tabs { BrowserTab, css, wait }
+import test_tabs { BrowserTab, TestColor, css, wait }
 import ./helpers { first_years, open_game }
 
 with test_tabs
@@ -85,4 +85,62 @@ test "a flood turns a band's lowlands to water" {
   dry = color_of(tab, :equator)
   tab.click("End year")
   expect color_of(tab, :equator).2 > dry.2 + 15
+}
+
+// The bands whose stripes have such a color, between two shares of the way from the globe's middle
+// to its eastern edge. The lines between the stripes are left out.
+fn bands_showing(
+  tab: BrowserTab,
+  from: F64,
+  to: F64,
+  spacing: Size,
+  is_sought: fn(TestColor) -> Bool,
+) -> List<Latitude> {
+  wait(300ms)
+  scale = tab.bounding_box(css("#globe")).width / scene_width
+  var found = List<Latitude>()
+  for at in Latitude.all {
+    for row in -21..=21 by spacing {
+      y = sphere.band_middle(Int(at)) + F64(row)
+      var x = from * sphere.half_width(y)
+      while x < to * sphere.half_width(y) and not found.has(at) {
+        color = tab.color_at(css("#globe"), (center_x + x) * scale, (center_y + y) * scale)
+        if is_sought(color) { found.push(at) }
+        x += F64(spacing)
+      }
+    }
+  }
+
+  found
+}
+
+// A frozen planet has nothing else that's green.
+fn bands_with_domes(tab: BrowserTab) -> List<Latitude> {
+  bands_showing(tab, -0.9, 0.6, 4, color => color.g > color.r + 40 and color.g > color.b)
+}
+
+// The night side has nothing else that's so bright and warm. Fields at dusk have a red of
+// about 100.
+fn bands_with_lights(tab: BrowserTab) -> List<Latitude> {
+  bands_showing(tab, 0.7, 0.98, 3, color => color.r > 140 and color.r > color.b + 25)
+}
+
+test "domes stand on the bands that have greenhouses, and on no other" {
+  set_time_limit(240s)
+  tab = open_game()
+  for _ in 0..4 { tab.click("Build for 24") }
+  expect bands_with_domes(tab) == [:equator]
+  expect bands_with_domes(open_game(plan: "+3g2 +1m6")) == [:north_plains]
+}
+
+test "towns are lit on the bands that have farms, or round the vault while there are none" {
+  set_time_limit(240s)
+
+  // The North Tropic has thawed too, but hasn't been sown.
+  expect bands_with_lights(open_game(plan: first_years(:hibernia, 13))) == [:equator, :south_tropic]
+
+  // It takes some four dozen people for a band to be sure of a light on this side of the planet.
+  crowded = first_years(:thule, 8) + "\n.".repeat(8) + "\nw23"
+  expect bands_with_lights(open_game(world: :thule, plan: crowded)) == [:north_tropic]
+  expect bands_with_lights(open_game(plan: "w36")) == [:equator]
 }
