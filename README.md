@@ -117,7 +117,7 @@ The advice gives the first of these that applies:
 - Given a farmable band's forecast, the list of bands warns of whichever danger comes first.
 - The next harvest that's forecast is what the farms will grow if the year is ended now.
 - Until year 40 is over, the food is found to be short this year just when the workers outnumber the
-  rations, or none is awake. It's never said to run out after year 40.
+  rations, or none is awake, and it's never said to run out after that year.
 
 **The advice, while a game is on**
 
@@ -140,9 +140,9 @@ functions return where claims call them. Each only repeats work that the game it
 
 ## What's only tested
 
-Each world's sunlight, plots and colonists, the prices, how many more years the food will last, the
-records of wins, the goals, the news, the advice's other words and tips, the chart's scale, when
-its dust line is left out, and all that the page shows.
+Each world's sunlight, plots and colonists, the prices, how many more years the food will last and
+whether that's to the end, the records of wins, the goals, the news, the advice's other words and
+tips, the chart's scale, when its dust line is left out, and all that the page shows.
 
 Tests spell out every one of the fixed numbers and prices, and play each world to a win. In the page,
 they read back what's saved after buying aid on every band and after ending years up to the fortieth
