@@ -96,7 +96,9 @@ view TopBar() {
       <Tool label="Help" icon={icons.circle_question_mark} on.click={@overlay = :briefing}/>
     </div>
     if session.is_save_unreadable {
-      <p class="alert warning" role="alert">"Your saved game couldn't be read. Playing will replace it."</p>
+      <p class="alert warning" role="alert">
+        "Your saved game couldn't be read. Playing will replace it."
+      </p>
     }
   </header>
 }
