@@ -41,6 +41,32 @@ replayed, and doesn't record its rules, so changing any of them would change sav
 each world's colonists, each band's plots and sunlight, and these prices: dust 6, a farm 30, a
 greenhouse 24 and 12 back when it's sold, and a mirror 40 and 5 more for each one bought before it.
 
+### Standing orders
+
+Each band has two switches, which start off. Switching one is a free order that moves nothing, and
+is saved, undone and wound back like any other. Orders by hand work as before on every band.
+
+Standing orders are carried out when the player ends the year, before anything else, wages included.
+Dust goes first. Each serves its bands from the warmest to the coldest, and the northern first in a
+tie. One Undo takes back the year's end with all that they did in it.
+
+- **Keep dusted** tops a band up to five loads, at the usual price, as far as the credits go. On a
+  band at 0° or above it buys nothing, but stays on.
+- **Hold at 12°** shares out the parked mirrors and those on held bands. Each held band gets the
+  fewest, perhaps none, with which it would end the year at 12° or above. If it can't get there, it
+  gets as many as are left, up to six. The rest are parked. It never launches a mirror, takes one
+  from a band that isn't held, or touches a greenhouse, so a held band can still flood.
+
+The list of bands marks each band's standing orders, and what their dust will cost is shown by End
+year, as an alarm if the credits won't stretch.
+
+Every forecast shows what would happen if the player did nothing but end years, as though the game
+never stopped. So it counts the standing orders, and the wages or the hunger that decide what they
+can buy. "Dust kept up" is that forecast with Keep dusted switched on for the chosen band. "Holds
+unaided", "No aid" and the tipping point ignore standing orders.
+
+### Decisions and advice
+
 Where the brief was silent, these were decided:
 
 - "Stored food covers their first year" means a ration for each sleeper woken, on top of one for
@@ -66,6 +92,8 @@ The advice gives the first of these that applies:
 3. That the workers outnumber the rations, followed by any warning of flood or frost.
 4. A flood or a frost within three years, or farms that are under water.
 5. A tip on what to do next.
+
+It never asks for what a standing order will do, or would undo.
 
 ## What's proved
 
