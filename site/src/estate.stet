@@ -7,6 +7,16 @@ import ./worlds { Latitude, World, band_count }
 pub type Item = dust | mirror | greenhouse | farm
 pub Item is Json
 
+// The standing orders that a band can be given. What they do is in standing.stet.
+pub table Standing | label: Str {
+  keep_dusted      | "Keep dusted"
+  hold             | "Hold at 12°"
+}
+
+pub Standing is Json
+
+pub data Switches { keep_dusted: Bool = false, hold: Bool = false }
+
 const first_credits = 120
 
 // The prices are fixed, since saved games are replayed with them. Each new mirror costs more than
@@ -24,26 +34,30 @@ pub type Estate {
   pub readonly world: World,
   pub readonly bands: List<Band>,
   pub readonly farms: List<Size>,
+  pub readonly switches: List<Switches>,
   pub readonly credits: Int,
   pub readonly parked_mirrors: Size,
   mirrors_bought: Size,
 }
-  claim @bands.size == band_count and @farms.size == band_count
+  claim @bands.size == band_count and @farms.size == band_count and @switches.size == band_count
   claim @credits >= 0
   claim every latitude: Latitude { @farms[Int(latitude)] <= @world.plots(latitude) }
   // Every mirror that was bought is either aimed at one band or parked.
   claim @mirrors_bought == @parked_mirrors + @bands.sum(band => band.aid.mirrors)
   claim every method { @world == old @world }
+  claim every method except [switch] { @switches == old @switches }
 
 pub fn Estate.new(world: World) -> Estate {
   claim result.world == world and result.farms.all(count => count == 0)
   claim result.bands.all(band => climate.is_abandoned_ice(band))
   claim result.credits == 120 and result.parked_mirrors == 0
+  claim result.switches.all(it => not it.keep_dusted and not it.hold)
 
   Estate {
     world,
     bands: climate.without_aid(world.bands_at_dawn()),
     farms: List.filled(band_count, 0),
+    switches: List.filled(band_count, Switches {}),
     credits: first_credits,
     parked_mirrors: 0,
     mirrors_bought: 0,
@@ -168,6 +182,44 @@ pub fn Estate.remove(edit self, item: Item, at: Latitude) -> Bool {
       @bands[Int(at)].aid.greenhouses -= 1
       @credits += greenhouse_refund
     }
+  }
+
+  true
+}
+
+pub fn Estate.is_on(self, standing: Standing, at: Latitude) -> Bool {
+  match standing {
+    :keep_dusted => @switches[Int(at)].keep_dusted
+    :hold => @switches[Int(at)].hold
+  }
+}
+
+// One switch is now as it's given here, and all else is as it was.
+pub spec fn differs_only_by_switch(
+  was: Estate,
+  now: Estate,
+  standing: Standing,
+  at: Latitude,
+  is_on: Bool,
+) -> Bool {
+  identical(now, Estate { ..was, switches: now.switches }) and every other: Standing {
+    every band: Latitude {
+      now.is_on(other, band)
+        == if other == standing and band == at { is_on } else { was.is_on(other, band) }
+    }
+  }
+}
+
+// Returns false if the switch is that way already.
+pub fn Estate.switch(edit self, standing: Standing, at: Latitude, is_on: Bool) -> Bool {
+  claim result == (old @is_on(standing, at) != is_on)
+  claim differs_only_by_switch(old self, self, standing, at, is_on)
+  claim if not result { identical(self, old self) }
+
+  if @is_on(standing, at) == is_on { return false }
+  match standing {
+    :keep_dusted => @switches[Int(at)].keep_dusted = is_on
+    :hold => @switches[Int(at)].hold = is_on
   }
 
   true

@@ -3,7 +3,7 @@
 import json { Json }
 import ./climate { Band }
 import ./colony { Colony }
-import ./estate { Estate, Item }
+import ./estate { Estate, Item, Standing }
 import ./worlds { Latitude, World }
 
 // The vault has the power to wake people until the end of this year.
@@ -16,7 +16,13 @@ pub const harvests_to_win = 3
 pub const wage = 2
 const first_food = 120
 
-pub type Order = add(Item, Latitude) | remove(Item, Latitude) | wake(Int) | end_year
+pub type Order =
+  | add(Item, Latitude)
+  | remove(Item, Latitude)
+  | wake(Int)
+  | end_year
+  | switch(Standing, Latitude, is_on: Bool)
+
 pub Order is Json
 
 pub type Outcome = won | all_asleep | out_of_time
@@ -90,6 +96,7 @@ pub fn Game.new(world: World) -> Game {
   claim result.colony.awake == 12 and result.colony.food == 120
   claim result.estate.credits == 120 and result.estate.parked_mirrors == 0
   claim result.estate.farms.all(count => count == 0)
+  claim result.estate.switches.all(it => not it.keep_dusted and not it.hold)
   claim result.estate.bands.all(band => climate.is_abandoned_ice(band))
 
   Game { estate: Estate(world), colony: Colony(world.colonists, first_food) }
@@ -152,12 +159,21 @@ pub fn Game.apply(edit self, order: Order) -> Bool {
     result == (item is :mirror | :greenhouse and old @estate.count(item, at) > 0)
   }
 
+  // A switch can always be thrown while a game is on, and nothing else throws one.
+  claim if order is :switch(which, at, is_on) {
+    result == (old @outcome() is none and old @estate.is_on(which, at) != is_on)
+  } else {
+    @estate.switches == old @estate.switches
+  }
+
   // Within a year, aid and farms change only where an order says, and only by what it names.
   claim if result {
     match order {
       :add(item, at) => estate.differs_only_by(old @estate, @estate, 1, item, at)
       :remove(item, at) => estate.differs_only_by(old @estate, @estate, -1, item, at)
       :wake(_) => identical(@estate, old @estate)
+      :switch(which, at, is_on) =>
+        estate.differs_only_by_switch(old @estate, @estate, which, at, is_on)
       :end_year => true
     }
   }
@@ -192,6 +208,7 @@ pub fn Game.apply(edit self, order: Order) -> Bool {
     :add(item, at) => @estate.add(item, at)
     :remove(item, at) => @estate.remove(item, at)
     :wake(count) => @colony.wake(count)
+    :switch(which, at, is_on) => @estate.switch(which, at, is_on)
     :end_year => {
       @end_year()
       true

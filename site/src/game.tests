@@ -1,5 +1,5 @@
 import ./farming
-import ./helpers { orders_in, winning_plan }
+import ./helpers { game_during, orders_in, winning_plan }
 
 fn after_years(start: Game, years: Int) -> Game {
   var game = copy start
@@ -79,4 +79,26 @@ test "the first budget thaws one band, and nothing if it's spread over three" {
 
 test "aid that's left on a thawed band floods it" {
   expect conditions_after("+2m4 +5d4\n" + "+1d4 +1g4\n".repeat(8))[4] == :flooded
+}
+
+test "a switch starts off, and throwing it is free and moves nothing" {
+  (which, at) = (each(Standing.all), each(Latitude.all))
+  start = game_during("+2m4 -1m4")
+  var game = copy start
+  expect not game.apply(:switch(which, at, false))
+  expect game.apply(:switch(which, at, true)) and not game.apply(:switch(which, at, true))
+  for other in Standing.all {
+    expect Latitude.all.filter(it => game.estate.is_on(other, it))
+      == if other == which { [at] } else { [] }
+  }
+
+  expect game.estate.bands == start.estate.bands
+  expect (game.estate.credits, game.estate.parked_mirrors) == (35, 1)
+  expect game.apply(:switch(which, at, false)) and game == start
+}
+
+test "a game that's over refuses a switch" {
+  var game = after_years(game_during("+h4"), 11)
+  expect not game.apply(:switch(:hold, :equator, false))
+  expect not game.apply(:switch(:keep_dusted, :equator, true))
 }

@@ -1,9 +1,10 @@
 // Plans for tests to play. A plan has a line for each year. In it, "+2m4" adds two mirrors to band
 // 4, which is the equator, and "-1g3" removes a greenhouse from band 3. Dust is "d", a farm is "f",
-// "w6" wakes six sleepers, and "." does nothing.
+// "w6" wakes six sleepers, and "." does nothing. "+k4" switches on Keep dusted for band 4, and
+// "-h4" switches off Hold at 12°.
 import json { Json }
 import test_tabs { BrowserTab }
-import ./estate { Item }
+import ./estate { Item, Standing }
 import ./game { Game, Order }
 import ./worlds { Latitude, World }
 
@@ -20,12 +21,22 @@ pub fn orders_in(plan: Str) -> List<Order> {
 fn orders_in_word(word: Str) -> List<Order> {
   if word == "." { return [] }
   if word.strip_prefix("w") is some(count) { return [:wake(count.to_int() else panic("{word}"))] }
+  if Standing.all.first_where(it => it.name[0] == word[1]) is some(which) {
+    return [:switch(which, Latitude.all[Int(word[2] - '0')], word[0] == '+')]
+  }
+
   item = Item.all.first_where(item => item.name[0] == word[2]) else panic("{word}")
   at = Latitude.all[Int(word[3] - '0')]
   List.filled(
     Int(word[1] - '0'),
     if word[0] == '+' { Order.add(item, at) } else { Order.remove(item, at) },
   )
+}
+
+// The game after a plan's last line, before that year is ended.
+pub fn game_during(plan: Str, world: World = :hibernia) -> Game {
+  orders = orders_in(plan)
+  game.replay(world, orders[..orders.size - 1])
 }
 
 // A game that follows a winning plan, even to the middle of a year, and then goes its own way.
