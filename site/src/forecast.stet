@@ -4,6 +4,7 @@ import ./colony { Colony }
 import ./estate { Estate }
 import ./farming { flood_point }
 import ./game { Game, Order }
+import ./worlds { Latitude }
 
 // How far the chart looks ahead.
 pub const horizon = 10
@@ -17,13 +18,35 @@ pub const century = 100
 // The planet now, and after each of the coming years.
 pub type Future = List<List<Band>>
 
-pub fn as_it_stands(bands: [Band], years: Size) -> Future {
-  claim result.size == years + 1 and result[0] == bands
-  claim every year in 0..years { result[year + 1] == climate.after_a_year(result[year]) }
-  claim every year, later in result { later == climate.after_years(bands, year) }
+// All that a year's end works on. Unlike a game, it never stops.
+pub data Prospect { estate: Estate, colony: Colony }
 
-  var future: Future = [bands]
-  for year in 0..years { future.push(climate.after_a_year(future[year])) }
+pub fn Prospect.new(played: Game) -> Prospect {
+  Prospect { estate: played.estate, colony: played.colony }
+}
+
+fn a_year_later(now: Prospect) -> Prospect {
+  var later = copy now
+  _ = game.run_year(edit later.estate, edit later.colony)
+  later
+}
+
+// How things are once the player has ended some years, and done nothing else.
+pub spec fn after_ending(start: Prospect, years: Int) -> Prospect {
+  if years <= 0 { start } else { a_year_later(after_ending(start, years - 1)) }
+}
+
+pub fn as_it_stands(start: Prospect, years: Size) -> Future {
+  claim result.size == years + 1
+  claim every year, later in result { later == after_ending(start, year).estate.bands }
+
+  var now = copy start
+  var future: Future = [now.estate.bands]
+  for _ in 0..years {
+    now = a_year_later(now)
+    future.push(now.estate.bands)
+  }
+
   future
 }
 
@@ -34,7 +57,16 @@ pub spec fn abandoned(bands: [Band], at: Int, years: Int) -> Int {
   climate.after_years(climate.without_aid(bands), years)[at].temperature
 }
 
-pub fn unaided(bands: [Band]) -> Future { as_it_stands(climate.without_aid(bands), century) }
+pub fn unaided(bands: [Band]) -> Future {
+  claim result.size == century + 1
+  claim every year, later in result {
+    later == climate.after_years(climate.without_aid(bands), year)
+  }
+
+  var future: Future = [climate.without_aid(bands)]
+  for year in 0..century { future.push(climate.after_a_year(future[year])) }
+  future
+}
 
 // What happens if the player replaces the dust that's buried each year.
 pub fn with_dust_kept_up(bands: [Band], years: Size) -> Future {
@@ -111,11 +143,11 @@ fn outlook(temperatures: [Int]) -> Outlook {
   }
 }
 
-// A band's temperature some years from now, if nothing is added or taken away.
-pub spec fn left_alone(bands: [Band], at: Int, years: Int) -> Int {
-  require 0 <= at < bands.size
+// A band's temperature some years from now, if the player does nothing but end them.
+pub spec fn left_alone(played: Game, at: Int, years: Int) -> Int {
+  require 0 <= at < played.estate.bands.size
 
-  climate.after_years(bands, years)[at].temperature
+  after_ending(Prospect(played), years).estate.bands[at].temperature
 }
 
 // Each turn is given for the first of the next ten years, up to year 40, in which this very band
@@ -132,9 +164,9 @@ pub spec fn is_outlook_of(outlook: Outlook, played: Game, at: Int) -> Bool {
 spec fn is_first_turn(told: Int?, played: Game, at: Int, level: Int, is_rise: Bool) -> Bool {
   require 0 <= at < played.estate.bands.size
 
-  (bands, last) = (played.estate.bands, min(10, 40 - played.past.size))
+  last = min(10, 40 - played.past.size)
   (told is none or 1 <= (told else 0) <= last) and every year in 1..=(told else last) {
-    (was, now) = (left_alone(bands, at, year - 1), left_alone(bands, at, year))
+    (was, now) = (left_alone(played, at, year - 1), left_alone(played, at, year))
     (told == year) == if is_rise { was < level <= now } else { now < level <= was }
   }
 }
@@ -150,29 +182,30 @@ pub fn outlooks(played: Game) -> List<Outlook> {
     if 0 <= bands[at].temperature < 2200 {
       (told.floods is none and told.refreezes is none)
         == every years in 0..=min(10, 40 - played.past.size) {
-          0 <= left_alone(bands, at, years) < 2200
+          0 <= left_alone(played, at, years) < 2200
         }
     }
   }
 
-  future = as_it_stands(played.estate.bands, years_in_sight(played))
+  future = as_it_stands(Prospect(played), years_in_sight(played))
   List.filled_by(played.estate.bands.size, at => outlook(track(future, at)))
 }
 
 // Whether taking the mirrors and greenhouses off a band's neighbors would spare it a year of flood.
 // Their dust stays, since the player can't take that back.
 pub fn is_flooded_by_neighbors_aid(played: Game, at: Size) -> Bool {
-  (bands, years) = (played.estate.bands, years_in_sight(played))
-  var stripped: List<Band> = bands
-  for beside, band in bands {
-    if (beside - at).abs() == 1 { stripped[beside].aid = climate.Aid { dust: band.aid.dust } }
+  years = years_in_sight(played)
+  var stripped = Prospect(played)
+  for beside in Latitude.all.filter(it => (Int(it) - at).abs() == 1) {
+    while stripped.estate.remove(:greenhouse, beside) {}
+    while stripped.estate.remove(:mirror, beside) {}
   }
 
-  years_flooded(stripped, at, years) < years_flooded(bands, at, years)
+  years_flooded(stripped, at, years) < years_flooded(Prospect(played), at, years)
 }
 
-fn years_flooded(bands: [Band], at: Size, years: Size) -> Size {
-  track(as_it_stands(bands, years), at).count(temperature => temperature >= flood_point)
+fn years_flooded(start: Prospect, at: Size, years: Size) -> Size {
+  track(as_it_stands(start, years), at).count(temperature => temperature >= flood_point)
 }
 
 // For each band, whether it's thawed and would stay so with no aid anywhere on the planet.
@@ -335,8 +368,7 @@ fn years_of_food(colony_now: Colony, estate_now: Estate, woken: Int = 0) -> Int?
       if year == 0 { colony == colony_now } else { 1 <= colony_now.awake <= colony_now.food }
     }
 
-    if colony.feed() > 0 or colony.awake == 0 { return year }
-    colony.store(estate.pass_year())
+    if game.run_year(edit estate, edit colony).unfed > 0 or colony.awake == 0 { return year }
   }
 
   none

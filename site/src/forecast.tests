@@ -10,7 +10,7 @@ fn with_equator_at(temperature: Temperature) -> List<Band> {
 
 test "what's forecast is what happens" (world: World, order_count: u8, detour: List<Order>) {
   var played = game_after(world, order_count, detour)
-  future = as_it_stands(played.estate.bands, horizon)
+  future = as_it_stands(Prospect(played), horizon)
   harvest = next_harvest(played.estate)
   fed_for = years_of_food(played.colony, played.estate) else horizon + 1
   for year in 1..=horizon {

@@ -230,30 +230,35 @@ spec fn cash_value(owned: Estate) -> Int {
   owned.credits + estate.greenhouse_refund * owned.bands.sum(band => band.aid.greenhouses)
 }
 
-// The workers eat from the stores first, since the harvest doesn't come until the year is over.
 fn Game.end_year(edit self) {
   require @past.size < last_year
   claim @estate.bands == climate.after_a_year(old @estate.bands)
   claim @colony.awake == min(old @colony.awake, old @colony.food)
 
-  (bands, farms) = (@estate.bands, @estate.farms.sum())
-  unfed = @colony.feed()
-  wages = if unfed == 0 { wage * @colony.awake } else { 0 }
-  @estate.earn(wages)
-  harvest = @estate.pass_year()
-  @colony.store(harvest)
-
-  is_full_harvest = @colony.asleep == 0 and harvest >= @colony.awake
+  record = run_year(edit @estate, edit @colony)
+  is_full_harvest = @colony.asleep == 0 and record.harvest >= @colony.awake
   @full_harvests = if is_full_harvest { @full_harvests + 1 } else { 0 }
-  @past.push(YearRecord {
+  @past.push(record)
+}
+
+// All that a year's end does, for the game and its forecasts alike. The workers eat from the stores
+// first, since the harvest doesn't come until the year is over.
+pub fn run_year(edit owned: Estate, edit people: Colony) -> YearRecord {
+  (bands, farms) = (owned.bands, owned.farms.sum())
+  unfed = people.feed()
+  wages = if unfed == 0 { wage * people.awake } else { 0 }
+  owned.earn(wages)
+  harvest = owned.pass_year()
+  people.store(harvest)
+  YearRecord {
     bands,
-    workers: @colony.awake,
+    workers: people.awake,
     unfed,
     wages,
     harvest,
-    farms_lost: farms - @estate.farms.sum(),
-    food_left: @colony.food,
-  })
+    farms_lost: farms - owned.farms.sum(),
+    food_left: people.food,
+  }
 }
 
 // An order that's refused is skipped, so no saved list can make a game that breaks the rules.

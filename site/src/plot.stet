@@ -1,6 +1,6 @@
 // What the temperature chart shows for one band, and where on the canvas that goes.
 import ./climate { degree }
-import ./forecast { Outlook, horizon, track }
+import ./forecast { Outlook, Prospect, horizon, track }
 import ./game { Game }
 import ./worlds { Latitude }
 
@@ -34,7 +34,7 @@ pub fn Plot.new(played: Game, at: Latitude) -> Plot {
 
   claim result.as_it_stands.size == 11
   claim every years, temperature in result.as_it_stands {
-    temperature == forecast.left_alone(now, Int(at), years)
+    temperature == forecast.left_alone(played, Int(at), years)
   }
 
   claim forecast.is_outlook_of(result.outlook, played, Int(at))
@@ -64,13 +64,13 @@ pub fn Plot.new(played: Game, at: Latitude) -> Plot {
   claim if 0 <= now[Int(at)].temperature < 2200 {
     (result.outlook.floods is none and result.outlook.refreezes is none)
       == every years in 0..=min(10, 40 - played.past.size) {
-        0 <= forecast.left_alone(now, Int(at), years) < 2200
+        0 <= forecast.left_alone(played, Int(at), years) < 2200
       }
   }
 
   (bands, index) = (played.estate.bands, Int(at))
   remembered = played.past[max(played.past.size - years_remembered, 0)..]
-  as_it_stands = track(forecast.as_it_stands(bands, horizon), index)
+  as_it_stands = track(forecast.as_it_stands(Prospect(played), horizon), index)
   Plot {
     year: played.year(),
     past: remembered.map(year => Int(year.bands[index].temperature)) + [as_it_stands[0]],

@@ -3,7 +3,7 @@ import storage
 import widgets/toasts
 import ./campaign { Campaign }
 import ./chronicle
-import ./forecast
+import ./forecast { Prospect }
 import ./game { Order }
 import ./worlds { Latitude, World }
 
@@ -19,7 +19,7 @@ pub live is_save_unreadable = @saved.is_unreadable and not @saved.has_failed
 
 pub var selected = Latitude.equator
 
-pub live future = forecast.as_it_stands(@current.estate.bands, forecast.horizon)
+pub live future = forecast.as_it_stands(Prospect(@current), forecast.horizon)
 pub live outlooks = forecast.outlooks(@current)
 pub live holds_unaided = forecast.holds_unaided(@current.estate.bands)
 pub live next_harvest = forecast.next_harvest(@current.estate)
