@@ -27,8 +27,8 @@ pub view BandPanel(at: Latitude) {
 }
 
 view HeatBalance(at: Latitude) {
-  live balance = climate.balance(session.current.estate.bands, Int(at))
-  live reflected_percent = (session.current.estate.band(at).reflection() + 5) / 10
+  live balance = climate.balance(session.prepared.bands, Int(at))
+  live reflected_percent = (session.prepared.band(at).reflection() + 5) / 10
 
   <dl class="balance" aria-label="Heat balance, in watts for each square meter">
     <Flow label="Light absorbed" heat={@balance.absorbed}/>

@@ -66,11 +66,15 @@ test "taking the aid from a band that needs it brings a warning, which comes tru
 test "the legend lists only the forecasts that differ" {
   set_time_limit(120s)
   tab = open_game()
-  expect tab.texts(css("figcaption span")) == ["As it stands", "Tipping point −2.6°"]
+  expect tab.texts(css("figcaption span"))
+    == ["As it stands", "Dust kept up", "Tipping point −2.6°"]
   tab.click("Launch for 40")
-  expect tab.texts(css("figcaption span"))[..2] == ["As it stands", "No aid"]
-  tab.click("Spread for 6")
   expect tab.texts(css("figcaption span"))[..3] == ["As it stands", "Dust kept up", "No aid"]
+
+  // The first band has its dust kept up already, and the second has no ice for it to darken.
+  for plan in ["+2m4 +k4", first_years(:hibernia, 5)] {
+    expect open_game(plan: plan).texts(css("figcaption span"))[..2] == ["As it stands", "No aid"]
+  }
 }
 
 // Whether a broken line of about this color passes through a point of the third year's chart.
@@ -86,7 +90,7 @@ fn is_crossed(tab: BrowserTab, year: Int, degrees: F64, color: (Int, Int, Int)) 
 test "the other forecasts, the tipping point and the zones are drawn where they belong" {
   set_time_limit(120s)
   tab = open_game(plan: "+2m4 +5d4\n+1d4")
-  expect is_crossed(tab, 12, 13.95, (201, 166, 255))
+  expect is_crossed(tab, 12, 17.96, (201, 166, 255))
   expect is_crossed(tab, 12, -30.89, (127, 180, 240))
   expect is_crossed(tab, 12, -2.56, (143, 220, 132))
 

@@ -4,6 +4,7 @@ import ./colony { Colony }
 import ./estate { Estate }
 import ./farming { flood_point }
 import ./game { Game, Order }
+import ./standing
 import ./worlds { Latitude }
 
 // How far the chart looks ahead.
@@ -68,26 +69,14 @@ pub fn unaided(bands: [Band]) -> Future {
   future
 }
 
-// What happens if the player replaces the dust that's buried each year.
-pub fn with_dust_kept_up(bands: [Band], years: Size) -> Future {
-  claim result.size == years + 1 and result[0] == bands
-  claim every year in 0..years {
-    is_dusted_again(result[year + 1], climate.after_a_year(result[year]), bands)
-  }
+// How things would be with Keep dusted switched on for a band.
+pub fn with_dust_kept_up(played: Game, at: Latitude) -> Prospect {
+  claim estate.differs_only_by_switch(played.estate, result.estate, :keep_dusted, at, true)
+  claim result.colony == played.colony
 
-  var future: Future = [bands]
-  for year in 0..years {
-    var next = climate.after_a_year(future[year])
-    for at, band in bands { next[at].aid = band.aid }
-    future.push(next)
-  }
-
-  future
-}
-
-spec fn is_dusted_again(dusted: [Band], buried: [Band], first: [Band]) -> Bool {
-  dusted.size == buried.size == first.size
-    and every at, band in dusted { band == Band { ..buried[at], aid: first[at].aid } }
+  var dusted = Prospect(played)
+  _ = dusted.estate.switch(:keep_dusted, at, true)
+  dusted
 }
 
 // One band's temperatures through a future.
@@ -347,9 +336,10 @@ pub proof fn what_holds_has_tipped(bands: [Band], at: Size) {
 }
 
 pub fn next_harvest(now: Estate) -> Size {
-  claim result == estate.spec_harvest(now.farms, climate.after_a_year(now.bands))
+  claim result
+    == estate.spec_harvest(now.farms, climate.after_a_year(standing.carried_out(now).bands))
 
-  var later = copy now
+  var later = standing.carried_out(now)
   later.pass_year()
 }
 

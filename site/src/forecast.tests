@@ -1,5 +1,5 @@
 import ./game { Game, Order }
-import ./helpers { first_years, game_after, orders_in, quiet_until }
+import ./helpers { first_years, game_after, game_during, orders_in, quiet_until }
 import ./worlds { World }
 
 fn with_equator_at(temperature: Temperature) -> List<Band> {
@@ -38,13 +38,17 @@ test "the years of food that are promised for a waking are the years that it las
   }
 }
 
-test "keeping the dust up is forecast as buying a load each year" {
-  start = game.replay(:hibernia, orders_in("+2m4 +5d4"))
-  played = game.replay(:hibernia, orders_in("+2m4 +5d4\n.\n" + "+1d4\n".repeat(4)))
-  var bands = copy start.estate.bands
-  bands = climate.after_a_year(bands)
-  bands[4].aid.dust += 1
-  expect track(with_dust_kept_up(bands, 4), 4)[4] == played.estate.bands[4].temperature
+test "keeping the dust up is forecast as topping it up each year" {
+  start = game_during("+2m4")
+  played = game.replay(:hibernia, orders_in("+2m4 +5d4\n" + "+1d4\n".repeat(3)))
+  expect as_it_stands(with_dust_kept_up(start, :equator), 4)[4] == played.estate.bands
+}
+
+test "a forecast buys only the dust that the credits and the wages will pay for" {
+  expect outlooks(game_during("+2m4 +k4"))[4].thaws == 6
+  expect outlooks(game_during("+2m4 +k4 +1g0"))[4].thaws == 7
+  played = game_during("+2m4 +k4 +1g0" + "\n.".repeat(7))
+  expect played.past[6].bands[4].temperature < 0 and played.estate.bands[4].temperature is 370..=379
 }
 
 test "an outlook gives the first year of each crossing" {

@@ -4,6 +4,7 @@ import json { Json }
 import ./climate { Band }
 import ./colony { Colony }
 import ./estate { Estate, Item, Standing }
+import ./standing
 import ./worlds { Latitude, World }
 
 // The vault has the power to wake people until the end of this year.
@@ -56,7 +57,7 @@ pub type Game {
         and estate.same_temperatures(@estate.bands, old @estate.bands)
     } else {
       @past.size == old @past.size + 1
-        and @estate.bands == climate.after_a_year(old @estate.bands)
+        and @estate.bands == climate.after_a_year(standing.carried_out(old @estate).bands)
         and ate_and_harvested(old self, self)
     }
   }
@@ -86,7 +87,7 @@ spec fn ate_and_harvested(was: Game, now: Game) -> Bool {
   now.colony.food == was.colony.food - eaten + harvest
     and estate.only_floods_took_farms(was.estate, now.estate)
     and now.past.last() is some(record)
-    and record.bands == was.estate.bands
+    and record.bands == standing.carried_out(was.estate).bands
     and record.workers == eaten
     and record.harvest == harvest
 }
@@ -145,7 +146,7 @@ pub fn Game.apply(edit self, order: Order) -> Bool {
 
   // Temperatures move only as a year ends, and then just as the energy balance says.
   claim if result and order == :end_year {
-    @estate.bands == climate.after_a_year(old @estate.bands)
+    @estate.bands == climate.after_a_year(standing.carried_out(old @estate).bands)
   } else {
     estate.same_temperatures(@estate.bands, old @estate.bands)
   }
@@ -220,7 +221,10 @@ spec fn spec_income(was: Game, order: Order) -> Int {
   match order {
     :add(item, _) => -was.estate.price(item)
     :remove(:greenhouse, _) => estate.greenhouse_refund
-    :end_year if was.colony.food >= was.colony.awake => 2 * was.colony.awake
+    :end_year => {
+      wages = if was.colony.food >= was.colony.awake { 2 * was.colony.awake } else { 0 }
+      wages - (was.estate.credits - standing.carried_out(was.estate).credits)
+    }
     else => 0
   }
 }
@@ -232,7 +236,7 @@ spec fn cash_value(owned: Estate) -> Int {
 
 fn Game.end_year(edit self) {
   require @past.size < last_year
-  claim @estate.bands == climate.after_a_year(old @estate.bands)
+  claim @estate.bands == climate.after_a_year(standing.carried_out(old @estate).bands)
   claim @colony.awake == min(old @colony.awake, old @colony.food)
 
   record = run_year(edit @estate, edit @colony)
@@ -241,9 +245,11 @@ fn Game.end_year(edit self) {
   @past.push(record)
 }
 
-// All that a year's end does, for the game and its forecasts alike. The workers eat from the stores
-// first, since the harvest doesn't come until the year is over.
+// All that a year's end does, for the game and its forecasts alike. The standing orders come before
+// the wages, and the workers eat from the stores, since the harvest doesn't come until the year is
+// over.
 pub fn run_year(edit owned: Estate, edit people: Colony) -> YearRecord {
+  owned = standing.carried_out(owned)
   (bands, farms) = (owned.bands, owned.farms.sum())
   unfed = people.feed()
   wages = if unfed == 0 { wage * people.awake } else { 0 }
@@ -265,10 +271,11 @@ pub fn run_year(edit owned: Estate, edit people: Colony) -> YearRecord {
 pub fn replay(world: World, orders: [Order]) -> Game {
   claim identical(result, spec_replay(world, orders)) and result.estate.world == world
 
-  // No band has anything on it that the player didn't order for that band.
+  // No band has anything on it that the player didn't order for that band, by hand or by a switch.
   claim every item: Item {
     every at: Latitude {
       result.estate.count(item, at) <= orders.count(order => order == :add(item, at))
+        or (item == :dust and orders.has(:switch(:keep_dusted, at, true)))
     }
   }
 
@@ -283,6 +290,7 @@ pub fn replay(world: World, orders: [Order]) -> Game {
     invariant every item: Item {
       every at: Latitude {
         game.estate.count(item, at) <= orders[..given].count(it => it == :add(item, at))
+          or (item == :dust and orders[..given].has(:switch(:keep_dusted, at, true)))
       }
     }
 
@@ -300,7 +308,9 @@ pub fn replay(world: World, orders: [Order]) -> Game {
   game
 }
 
-spec fn adds_aid(order: Order) -> Bool { order is :add(:dust | :mirror | :greenhouse, _) }
+spec fn adds_aid(order: Order) -> Bool {
+  order is :add(:dust | :mirror | :greenhouse, _) | :switch(:keep_dusted, _, true)
+}
 
 // Nothing happens in a game but its orders, each in its turn.
 pub spec fn spec_replay(world: World, orders: [Order]) -> Game {

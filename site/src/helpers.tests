@@ -4,7 +4,7 @@
 // "-h4" switches off Hold at 12°.
 import json { Json }
 import test_tabs { BrowserTab }
-import ./estate { Item, Standing }
+import ./estate { Item, Standing, Switches }
 import ./game { Game, Order }
 import ./worlds { Latitude, World }
 
@@ -43,6 +43,14 @@ pub fn game_during(plan: Str, world: World = :hibernia) -> Game {
 pub fn game_after(world: World, order_count: u8, detour: [Order]) -> Game {
   orders = orders_in(winning_plan(world))
   game.replay(world, orders[..min(Int(order_count), orders.size)] + detour)
+}
+
+// Orders that throw each band's switches this way, from north to south.
+pub fn switching(switches: [Switches]) -> List<Order> {
+  Latitude.all.flat_map(at => [
+    Order.switch(:keep_dusted, at, switches[Int(at)].keep_dusted),
+    Order.switch(:hold, at, switches[Int(at)].hold),
+  ])
 }
 
 // A game as the browser keeps it.

@@ -49,7 +49,7 @@ pub fn Plot.new(played: Game, at: Latitude) -> Plot {
   }
 
   claim if result.with_dust_kept_up is some(line) {
-    line == track(forecast.with_dust_kept_up(now, 10), Int(at))
+    line == track(forecast.as_it_stands(forecast.with_dust_kept_up(played, at), 10), Int(at))
   }
 
   claim result.tipping_point == forecast.tipping_point(now, Int(at)).map(point => Int(point))
@@ -76,7 +76,7 @@ pub fn Plot.new(played: Game, at: Latitude) -> Plot {
     past: remembered.map(year => Int(year.bands[index].temperature)) + [as_it_stands[0]],
     as_it_stands,
     with_dust_kept_up: if_apart(
-      track(forecast.with_dust_kept_up(bands, horizon), index),
+      track(forecast.as_it_stands(forecast.with_dust_kept_up(played, at), horizon), index),
       as_it_stands,
     ),
     unaided: if_apart(track(forecast.unaided(bands)[..=horizon], index), as_it_stands),

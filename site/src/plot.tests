@@ -9,7 +9,7 @@ test "each line is the chosen band's own, and starts from this year" {
   expect (shown.unaided else [])[..4] == [-1374, -2066, -2474, -2719]
 
   dusted = shown.with_dust_kept_up else []
-  expect dusted[..2] == [-1374, -1152] and dusted[horizon] > 0
+  expect dusted[..4] == [-1374, -976, -708, -304] and dusted[horizon] == 1856
 }
 
 test "no line, warning or tipping point falls off the chart" (

@@ -5,6 +5,7 @@ import ./campaign { Campaign }
 import ./chronicle
 import ./forecast { Prospect }
 import ./game { Order }
+import ./standing
 import ./worlds { Latitude, World }
 
 live saved = storage.slot("cold-planet.campaign", Campaign())
@@ -18,6 +19,9 @@ pub live fastest_wins = @saved.value.fastest_wins
 pub live is_save_unreadable = @saved.is_unreadable and not @saved.has_failed
 
 pub var selected = Latitude.equator
+
+// The estate as this year will run, once the standing orders have been carried out.
+pub live prepared = standing.carried_out(@current.estate)
 
 pub live future = forecast.as_it_stands(Prospect(@current), forecast.horizon)
 pub live outlooks = forecast.outlooks(@current)

@@ -1,0 +1,44 @@
+// What the standing orders do as a year ends. This file can only change an estate by the purchases
+// and moves that the player has, so they do nothing that the player couldn't.
+import ./climate { Band }
+import ./estate { Estate }
+import ./worlds { Latitude, band_count }
+
+// The estate as the year will run, once the standing orders have been carried out.
+pub fn carried_out(start: Estate) -> Estate {
+  var owned = copy start
+  keep_dusted(edit owned)
+  owned
+}
+
+// The warmer band is served first, and the northern in a tie.
+spec fn is_served_before(bands: [Band], first: Latitude, second: Latitude) -> Bool {
+  require bands.size == band_count
+
+  (a, b) = (bands[Int(first)].temperature, bands[Int(second)].temperature)
+  a > b or (a == b and Int(first) < Int(second))
+}
+
+fn serving_order(owned: Estate) -> List<Latitude> {
+  claim every at: Latitude { result.has(at) }
+  claim every later in 0..result.size {
+    every earlier in 0..later {
+      is_served_before(owned.bands, result[earlier], result[later])
+    }
+  }
+
+  Latitude.all.sorted_by(at => (-owned.band(at).temperature, Int(at)))
+}
+
+fn wants_dust(owned: Estate, at: Latitude) -> Bool {
+  claim result == (owned.switches[Int(at)].keep_dusted and owned.bands[Int(at)].temperature < 0)
+
+  owned.is_on(:keep_dusted, at) and owned.band(at).temperature < climate.thaw_point
+}
+
+fn keep_dusted(edit owned: Estate) {
+  for at in serving_order(owned) {
+    if not wants_dust(owned, at) { continue }
+    while owned.add(:dust, at) {}
+  }
+}
