@@ -97,8 +97,9 @@ pub fn balance(bands: [Band], at: Size) -> Balance {
   Balance { absorbed: band.absorbed(), lost: band.lost(), from_neighbors: from_north + from_south }
 }
 
-fn next_temperature(bands: [Band], at: Size) -> Temperature {
+pub fn next_temperature(bands: [Band], at: Size) -> Temperature {
   require at < bands.size
+  claim result == spec_temperature(bands, at)
 
   bands[at].temperature + balance(bands, at).net().floor_div(heat_per_degree / degree)
 }
@@ -123,7 +124,7 @@ pub fn after_a_year(bands: [Band]) -> List<Band> {
 
 // The README's formula, written apart from the code above and with its numbers spelled out. A pole
 // stands in for its own missing neighbor, and so exchanges nothing that way.
-spec fn spec_temperature(bands: [Band], at: Int) -> Int {
+pub spec fn spec_temperature(bands: [Band], at: Int) -> Int {
   require 0 <= at < bands.size
 
   (now, aid) = (bands[at].temperature, bands[at].aid)

@@ -1,5 +1,8 @@
+import ./estate { Switches }
 import ./game { Game, Order }
-import ./helpers { first_years, game_after, game_during, orders_in, quiet_until }
+import ./helpers {
+  first_years, game_after, game_during, orders_in, quiet_until, switching, winning_plan,
+}
 import ./worlds { World }
 
 fn with_equator_at(temperature: Temperature) -> List<Band> {
@@ -9,7 +12,20 @@ fn with_equator_at(temperature: Temperature) -> List<Band> {
 }
 
 test "what's forecast is what happens" (world: World, order_count: u8, detour: List<Order>) {
-  var played = game_after(world, order_count, detour)
+  expect_forecasts_come_true(game_after(world, order_count, detour))
+}
+
+test "what's forecast is what happens, whichever switches are on" (
+  world: World,
+  order_count: u8,
+  detour: List<Order>,
+  switches: [Switches; 9],
+) {
+  expect_forecasts_come_true(game_after(world, order_count, detour + switching(switches)))
+}
+
+fn expect_forecasts_come_true(start: Game) {
+  var played = copy start
   future = as_it_stands(Prospect(played), horizon)
   harvest = next_harvest(played.estate)
   fed_for = years_of_food(played.colony, played.estate) else horizon + 1
@@ -26,9 +42,10 @@ test "the years of food that are promised for a waking are the years that it las
   world: World,
   order_count: u8,
   detour: List<Order>,
+  switches: [Switches; 9],
   count: u8,
 ) {
-  var played = game_after(world, order_count, detour)
+  var played = game_after(world, order_count, detour + switching(switches))
   fed_for = years_of_food(played.colony, played.estate, woken: count) else horizon + 1
   _ = played.apply(:wake(count))
   for year in 1..=min(fed_for, horizon) + 1 {
@@ -49,6 +66,17 @@ test "a forecast buys only the dust that the credits and the wages will pay for"
   expect outlooks(game_during("+2m4 +k4 +1g0"))[4].thaws == 7
   played = game_during("+2m4 +k4 +1g0" + "\n.".repeat(7))
   expect played.past[6].bands[4].temperature < 0 and played.estate.bands[4].temperature is 370..=379
+}
+
+test "a forecast runs on past the end of a game, whether it's won, lost or out of time" {
+  (plan, outcome) = each(
+    (winning_plan(:hibernia) + " +k0", game.Outcome.won),
+    ("+k0 w108\n.", game.Outcome.all_asleep),
+    (quiet_until(40) + "\n+k0", game.Outcome.out_of_time),
+  )
+  played = game.replay(:hibernia, orders_in(plan))
+  expect played.outcome() == some(outcome)
+  expect as_it_stands(Prospect(played), horizon)[1..].all(bands => bands[0].aid.dust == 4)
 }
 
 test "an outlook gives the first year of each crossing" {

@@ -179,7 +179,8 @@ pub fn Game.apply(edit self, order: Order) -> Bool {
     }
   }
 
-  // Credits come only from wages and scrap, and a mirror is parked only by the order to park it.
+  // Credits come only from wages and scrap, and a mirror is parked only by the order to park it,
+  // or by a standing one.
   claim if result {
     @estate.credits == old @estate.credits + spec_income(old self, order)
   }
@@ -188,6 +189,7 @@ pub fn Game.apply(edit self, order: Order) -> Bool {
     @estate.parked_mirrors == match order {
       :add(:mirror, _) => max(old @estate.parked_mirrors - 1, 0)
       :remove(:mirror, _) => old @estate.parked_mirrors + 1
+      :end_year => standing.carried_out(old @estate).parked_mirrors
       else => old @estate.parked_mirrors
     }
   }
@@ -275,7 +277,7 @@ pub fn replay(world: World, orders: [Order]) -> Game {
   claim every item: Item {
     every at: Latitude {
       result.estate.count(item, at) <= orders.count(order => order == :add(item, at))
-        or (item == :dust and orders.has(:switch(:keep_dusted, at, true)))
+        or has_switched_on(orders, item, at)
     }
   }
 
@@ -290,7 +292,7 @@ pub fn replay(world: World, orders: [Order]) -> Game {
     invariant every item: Item {
       every at: Latitude {
         game.estate.count(item, at) <= orders[..given].count(it => it == :add(item, at))
-          or (item == :dust and orders[..given].has(:switch(:keep_dusted, at, true)))
+          or has_switched_on(orders[..given], item, at)
       }
     }
 
@@ -308,6 +310,12 @@ pub fn replay(world: World, orders: [Order]) -> Game {
   game
 }
 
+spec fn has_switched_on(orders: [Order], item: Item, at: Latitude) -> Bool {
+  (item == :dust and orders.has(:switch(:keep_dusted, at, true)))
+    or (item == :mirror and orders.has(:switch(:hold, at, true)))
+}
+
+// Hold at 12° isn't among these, since it has only the mirrors that were ordered by hand.
 spec fn adds_aid(order: Order) -> Bool {
   order is :add(:dust | :mirror | :greenhouse, _) | :switch(:keep_dusted, _, true)
 }

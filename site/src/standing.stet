@@ -4,10 +4,13 @@ import ./climate { Band }
 import ./estate { Estate }
 import ./worlds { Latitude, band_count }
 
+const held_temperature = 12 * climate.degree
+
 // The estate as the year will run, once the standing orders have been carried out.
 pub fn carried_out(start: Estate) -> Estate {
   var owned = copy start
   keep_dusted(edit owned)
+  hold(edit owned)
   owned
 }
 
@@ -41,4 +44,21 @@ fn keep_dusted(edit owned: Estate) {
     if not wants_dust(owned, at) { continue }
     while owned.add(:dust, at) {}
   }
+}
+
+// A band's year doesn't depend on the aid of any other, so each can be settled in its turn.
+fn hold(edit owned: Estate) {
+  for at in Latitude.all {
+    if not owned.is_on(:hold, at) { continue }
+    while owned.remove(:mirror, at) {}
+  }
+
+  for at in serving_order(owned) {
+    if not owned.is_on(:hold, at) { continue }
+    while owned.parked_mirrors > 0 and would_end_too_cold(owned, at) and owned.add(:mirror, at) {}
+  }
+}
+
+fn would_end_too_cold(owned: Estate, at: Latitude) -> Bool {
+  climate.next_temperature(owned.bands, Int(at)) < held_temperature
 }
