@@ -20,6 +20,7 @@ li {
 }
 
 li > :global(svg) { width: 22px; height: 22px; color: var(--sun) }
+li b { color: var(--text); font-weight: 600 }
 li strong { display: block; color: var(--text); font-size: 1rem }
 
 button {

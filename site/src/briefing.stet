@@ -32,6 +32,13 @@ pub view Briefing(on.close) {
       <Step icon={icons.wheat} title="Feed them all.">
         "You win when all {session.current.colony.original} are awake, and {game.harvests_to_win} harvests in a row have been enough for them."
       </Step>
+      <Step icon={icons.repeat} title="Leave the chores to standing orders.">
+        "Each band has two switches, which act as you end the year, before wages and on the warmest band first. "
+        <b>"Keep dusted"</b>
+        " tops up a band that's below 0° to five loads, as far as your credits go. "
+        <b>"Hold at 12°"</b>
+        " shares out the parked mirrors and those on held bands, and parks the rest. Each gets the fewest that bring it to 12°, or else all that are left, up to six. It never launches a mirror or sells a greenhouse, so a held band can still flood."
+      </Step>
     </ol>
     <button class="primary" autofocus on.click={on.close()}>
       if session.can_undo { "Back to the planet" } else { "Begin" }

@@ -1,5 +1,5 @@
 figure { display: flex; flex: 1; flex-direction: column; gap: 3px; margin: 0 }
-.paper { position: relative; flex: 1; min-height: 120px }
+.paper { position: relative; flex: 1; min-height: 90px }
 canvas { position: absolute; width: 100%; height: 100% }
 
 figcaption {

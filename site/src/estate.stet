@@ -15,6 +15,13 @@ pub table Standing | label: Str {
 
 pub Standing is Json
 
+// The standing order that looks after an item, if there is one.
+pub table standing_for(item: Item) -> Standing? {
+  :dust                => :keep_dusted
+  :mirror              => :hold
+  :greenhouse or :farm => none
+}
+
 pub data Switches { keep_dusted: Bool = false, hold: Bool = false }
 
 const first_credits = 120

@@ -1,10 +1,10 @@
 // The keyboard's shortcuts.
 import widgets/shortcuts { Command }
-import ./estate { Item }
+import ./estate { Item, Standing }
 import ./session
 import ./worlds { Latitude, band_count }
 
-pub type Action = north | south | add(Item) | remove(Item) | end_year | undo
+pub type Action = north | south | add(Item) | remove(Item) | flip(Standing) | end_year | undo
 
 pub const commands: List<Command<Action>> = [
   Command { id: :north, label: "Go north", keys: "w" },
@@ -15,6 +15,8 @@ pub const commands: List<Command<Action>> = [
   Command { id: :remove(:mirror), label: "Park a mirror", keys: "shift+m" },
   Command { id: :add(:greenhouse), label: "Build a greenhouse", keys: "g" },
   Command { id: :remove(:greenhouse), label: "Sell a greenhouse", keys: "shift+g" },
+  Command { id: :flip(:keep_dusted), label: "Keep dusted, on or off", keys: "k" },
+  Command { id: :flip(:hold), label: "Hold at 12°, on or off", keys: "h" },
   Command { id: :end_year, label: "End the year", keys: "e" },
   Command { id: :undo, label: "Undo", keys: "mod+z" },
 ]
@@ -28,6 +30,7 @@ pub fn press(event: KeyEvent) {
     :south => move_by(1)
     :add(item) => session.give(:add(item, session.selected))
     :remove(item) => session.give(:remove(item, session.selected))
+    :flip(which) => session.flip(which, session.selected)
     :end_year => session.end_year()
     :undo => session.undo()
   }

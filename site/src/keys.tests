@@ -27,3 +27,22 @@ test "keys do nothing behind a dialog" {
   tab.press("e")
   expect tab.is_visible("Hibernia · Year 2 of 40")
 }
+
+test "keys throw the chosen band's switches, even while one has the focus, and Help lists them" {
+  set_time_limit(120s)
+  tab = open_game()
+  tab.click("Keep dusted")
+  tab.press("h")
+  expect tab.is_checked("Keep dusted") and tab.is_checked("Hold at 12°")
+  tab.press("k")
+  expect not tab.is_checked("Keep dusted") and tab.is_checked("Hold at 12°")
+  tab.press("ctrl+z")
+  expect tab.is_checked("Keep dusted")
+  tab.press("w")
+  expect not tab.is_checked("Keep dusted") and not tab.is_checked("Hold at 12°")
+
+  tab.click("Help")
+  expect tab.texts(css(".briefing b")) == ["Keep dusted", "Hold at 12°"]
+  tab.click("Keys")
+  expect tab.is_visible("Keep dusted, on or off") and tab.is_visible("Hold at 12°, on or off")
+}

@@ -1,5 +1,5 @@
 import ./game { Order }
-import ./helpers { game_after, orders_in }
+import ./helpers { game_after, game_during, orders_in }
 import ./worlds { World }
 
 test "each line is the chosen band's own, and starts from this year" {
@@ -10,6 +10,15 @@ test "each line is the chosen band's own, and starts from this year" {
 
   dusted = shown.with_dust_kept_up else []
   expect dusted[..4] == [-1374, -976, -708, -304] and dusted[horizon] == 1856
+}
+
+test "the dust line is what Keep dusted would do, and goes once that's on" {
+  shown = Plot(game_during("+2m4"), :equator)
+  expect (shown.with_dust_kept_up else [])[horizon] == 1702
+
+  dusted = Plot(game_during("+2m4 +k4"), :equator)
+  expect dusted.as_it_stands == shown.with_dust_kept_up and dusted.with_dust_kept_up is none
+  expect (dusted.unaided, dusted.tipping_point) == (shown.unaided, shown.tipping_point)
 }
 
 test "no line, warning or tipping point falls off the chart" (

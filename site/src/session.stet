@@ -3,6 +3,7 @@ import storage
 import widgets/toasts
 import ./campaign { Campaign }
 import ./chronicle
+import ./estate { Standing }
 import ./forecast { Prospect }
 import ./game { Order }
 import ./standing
@@ -31,6 +32,10 @@ pub live next_harvest = forecast.next_harvest(@current.estate)
 pub fn select(at: Latitude) { @selected = at }
 
 pub fn give(order: Order) { _ = @saved.change(it => it.give(order)) }
+
+pub fn flip(which: Standing, at: Latitude) {
+  give(:switch(which, at, not @current.estate.is_on(which, at)))
+}
 
 pub fn end_year() {
   if not @saved.change(it => it.give(:end_year)) { return }

@@ -11,7 +11,7 @@ fn saved_orders(tab: BrowserTab) -> List<Order> {
   json.decode<SavedGame>(text).orders
 }
 
-test "each of the shop's buttons saves its own order, for the chosen band" {
+test "each of the shop's buttons and switches saves its own order, for the chosen band" {
   set_time_limit(240s)
 
   // The colony has saved up for twenty years.
@@ -26,6 +26,9 @@ test "each of the shop's buttons saves its own order, for the chosen band" {
       "#greenhouse .add",
       "#mirror .remove",
       "#greenhouse .remove",
+      "#dust input",
+      "#mirror input",
+      "#dust input",
     ] {
       tab.click(css(button))
     }
@@ -36,6 +39,9 @@ test "each of the shop's buttons saves its own order, for the chosen band" {
       :add(:greenhouse, at),
       :remove(:mirror, at),
       :remove(:greenhouse, at),
+      :switch(:keep_dusted, at, true),
+      :switch(:hold, at, true),
+      :switch(:keep_dusted, at, false),
     ])
     expect saved_orders(tab) == expected
   }
@@ -147,6 +153,7 @@ test "a game that an earlier version saved opens as it was left, with its record
   expect tab.texts(css("#year, #census")) == ["Ember · Year 3 of 40", "20 awake + 300 asleep = 320"]
   expect tab.texts(css(".stores dd"))[..3] == ["128", "+40 a year", "84"]
   expect tab.stored(:local, "cold-planet.campaign") == earlier_save and not tab.is_visible(notice)
+  expect not tab.is_checked("Keep dusted") and not tab.is_checked("Hold at 12°")
 
   for _ in 0..2 { tab.click("Undo") }
   expect tab.texts(css("#year, #band-south_cap .holdings")) == ["Ember · Year 4 of 40", "1 mirror"]

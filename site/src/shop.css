@@ -23,6 +23,8 @@ h3 :global(svg) { width: 15px; height: 15px; color: var(--sun) }
 p { min-height: 2.5em; color: var(--faint); font-size: 0.77rem; line-height: 1.25 }
 .buttons { display: flex; gap: 5px; margin-top: auto }
 
+label { margin-top: 2px; font-size: 0.8rem }
+
 button {
   padding-inline: 8px;
   border: 1px solid #3a4a70;
@@ -40,4 +42,5 @@ button {
 @media (width <= 640px) {
   button { height: auto; min-height: 2.4rem; padding-inline: 5px; line-height: 1.1 }
   .add { white-space: normal }
+  label { min-height: 2rem; align-items: center }
 }

@@ -1,7 +1,7 @@
-// The four things that can be put on a band.
+// The four things that can be put on a band, and the switches of its standing orders.
 import ./band_list { ItemIcon }
 import ./climate
-import ./estate { Item }
+import ./estate { Item, Standing }
 import ./farming
 import ./session
 import ./words
@@ -47,7 +47,21 @@ view Offer(item: Item, at: Latitude) {
         </button>
       }
     </div>
+    if estate.standing_for(item) is some(which) { <Switch which={which} at={at}/> }
   </div>
+}
+
+view Switch(which: Standing, at: Latitude) {
+  <label>
+    <input
+      type="checkbox"
+      role="switch"
+      checked={session.current.estate.is_on(which, at)}
+      disabled={session.is_over}
+      on.change={session.give(:switch(which, at, checked))}
+    />
+    {which.label}
+  </label>
 }
 
 fn effect(item: Item, at: Latitude) -> Text {
