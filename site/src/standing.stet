@@ -14,6 +14,29 @@ pub fn carried_out(start: Estate) -> Estate {
   owned
 }
 
+// What this year's dust will cost, and what it would if there were credits for all of it.
+pub data Bill { paid: Int, wanted: Int }
+
+pub fn bill(owned: Estate) -> Bill {
+  claim result.paid == owned.credits - carried_out(owned).credits
+  claim result.wanted == 6 * range_list(0, band_count).sum(at => spec_loads_wanted(owned, at))
+
+  loads = Latitude.all.sum(at => if wants_dust(owned, at) {
+    climate.max_dust - owned.band(at).aid.dust
+  } else {
+    0
+  })
+
+  Bill { paid: owned.credits - carried_out(owned).credits, wanted: loads * owned.price(:dust) }
+}
+
+spec fn spec_loads_wanted(owned: Estate, at: Int) -> Int {
+  require 0 <= at < band_count
+
+  band = owned.bands[at]
+  if owned.switches[at].keep_dusted and band.temperature < 0 { 5 - band.aid.dust } else { 0 }
+}
+
 // The warmer band is served first, and the northern in a tie.
 spec fn is_served_before(bands: [Band], first: Latitude, second: Latitude) -> Bool {
   require bands.size == band_count

@@ -1,4 +1,5 @@
 .vault {
+  position: relative;
   grid-area: vault;
   display: grid;
   grid-template-columns: auto auto minmax(0, 1fr) auto;
@@ -33,6 +34,17 @@ dd { font-size: 1.45rem; font-weight: 600 }
 #wake { border: 1px solid #3a4a70; background: #18233b; white-space: nowrap }
 .onward { height: 52px; padding-inline: 22px; font-size: 1.05rem; font-weight: 600 }
 
+/* The bill sits on the bar's edge, over End year, so that nothing moves as it comes and goes. */
+#bill {
+  position: absolute;
+  inset: -10px 14px auto auto;
+  padding-inline: 8px;
+  border: 1px solid var(--line);
+  border-radius: 6px;
+  background: var(--panel);
+  line-height: 1.3;
+}
+
 @media (width <= 1180px) {
   .pods { display: none }
 }
@@ -52,6 +64,7 @@ dd { font-size: 1.45rem; font-weight: 600 }
   dd { font-size: 1.15rem }
   .note { font-size: 0.72rem }
   .waking { grid-template-columns: 1fr 84px; gap: 2px 8px }
+  #bill { position: static; grid-area: 3 / 1 / auto / -1; padding: 0; border: 0; text-align: right }
   .onward { height: 46px; padding-inline: 12px; font-size: 0.95rem }
 }
 

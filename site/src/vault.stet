@@ -3,6 +3,7 @@ import icons { Icon }
 import ./forecast { Supply }
 import ./game
 import ./session
+import ./standing
 
 live colony = session.current.colony
 
@@ -15,12 +16,23 @@ pub view Vault(on.new_game) {
     if session.is_over {
       <button class="primary onward" on.click={on.new_game()}>"Play again"</button>
     } else {
+      <StandingBill/>
       <button class="primary onward" on.click={session.end_year()}>
         "End year"
         <Icon name={icons.arrow_right}/>
       </button>
     }
   </footer>
+}
+
+view StandingBill() {
+  live bill = standing.bill(session.current.estate)
+
+  if @bill.paid < @bill.wanted {
+    <p id="bill" class="note alarm">"Standing orders: {@bill.paid} of {@bill.wanted} credits"</p>
+  } else if @bill.wanted > 0 {
+    <p id="bill" class="note">"Standing orders: {@bill.paid} credits"</p>
+  }
 }
 
 view Census() {

@@ -109,3 +109,81 @@ test "in each of the last years, and after them, the rations warn only of a hung
     expect tab.count(css("#food .alarm")) == if is_alarming { 1 } else { 0 }
   }
 }
+
+// The bill, and whether it's an alarm.
+fn bill(tab: BrowserTab) -> (Text, Bool) {
+  (tab.texts(css("#bill")).join(""), tab.count(css("#bill.alarm")) == 1)
+}
+
+test "the cost of the standing orders is shown while they want dust" {
+  set_time_limit(120s)
+  tab = open_game()
+  for key in ["m", "m", "h"] { tab.press(key) }
+  expect bill(tab) == ("", false)
+  for key in ["h", "k"] { tab.press(key) }
+  expect bill(tab) == ("Standing orders: 30 credits", false)
+  tab.press("e")
+  expect bill(tab) == ("Standing orders: 6 credits", false)
+  tab.press("d")
+  expect bill(tab) == ("", false)
+
+  // The Equator has thawed, and has four loads.
+  for _ in 2..=6 { tab.press("e") }
+  expect tab.texts(css("#dust .count")) == ["4/5"] and bill(tab) == ("", false)
+}
+
+test "a bill that the credits won't stretch to is an alarm" {
+  set_time_limit(120s)
+  tab = open_game()
+  for key in ["m", "m", "k", "w", "w", "w", "w", "g"] { tab.press(key) }
+  expect bill(tab) == ("Standing orders: 6 of 30 credits", true)
+  expect tab.texts(css("#band-equator .outlook")) == ["Thaws in 7 years"]
+  tab.press("d")
+  expect bill(tab) == ("Standing orders: 0 of 30 credits", true)
+
+  tab.click("New game")
+  tab.click(css("#world-hibernia"))
+  for key in ["g", "g", "g", "k", "w", "k", "s", "s", "k"] { tab.press(key) }
+  expect bill(tab) == ("Standing orders: 48 of 90 credits", true)
+  tab.click("End year")
+  expect bill(tab) == ("Standing orders: 24 of 54 credits", true)
+  expect tab.texts(css("#credits dd"))[0] == "24"
+}
+
+test "a game that's over has no bill" {
+  set_time_limit(120s)
+  tab = open_game(plan: "+k4 w108")
+  expect bill(tab) == ("Standing orders: 6 credits", false)
+  tab.press("e")
+  tab.click("Look at the planet")
+  expect bill(tab) == ("", false)
+}
+
+test "the bill is beside End year at any width, and covers nothing" {
+  set_time_limit(120s)
+  tab = open_game(plan: "+k0 +k1 +k2 +k3 +k4 +k5 +k6 +k7 +k8")
+  for (width, height) in [(320, 640), (390, 844), (900, 700), (1024, 660), (1366, 768)] {
+    tab.resize(width, height)
+    (note, button) = (tab.bounding_box(css("#bill")), tab.bounding_box("End year"))
+    expect 0.0 <= button.y - note.y - note.height < 30.0 and button.y + button.height <= F64(height)
+    expect (note.x + note.width - button.x - button.width).abs() < 2.0
+    for other in [".stores", ".waking"] { expect not note.overlaps(tab.bounding_box(css(other))) }
+  }
+}
+
+test "the food is forecast with the harvests that standing orders will bring" {
+  set_time_limit(120s)
+
+  // There are 48 rations for 30. Three farms will grow 18 and 21 with the mirrors parked, and 24
+  // and then 30 a year if the band is held.
+  tab = open_game(plan: "+2m4 +k4" + "\n.".repeat(5))
+  for key in ["f", "f", "f", "shift+m", "shift+m"] { tab.press(key) }
+  tab.type("Sleepers to wake", "18")
+  expect tab.texts(css("#wake-note")) == ["+36 credits a year. Food is then enough for 2 years."]
+  tab.press("h")
+  expect tab.texts(css("#wake-note")) == ["+36 credits a year. Food is then enough for 10+ years."]
+  tab.click("Wake 18")
+  expect food_note(tab) == "Enough for 10+ years"
+  tab.press("h")
+  expect food_note(tab) == "Enough for 2 years"
+}
