@@ -109,10 +109,7 @@ fn band_in_danger(played: Game, outlooks: [Outlook]) -> Advice? {
       }
 
       if outlook.refreezes == years {
-        return urgent(
-          "The {at.label} will freeze again {when}. Give it mirrors or greenhouses.",
-          at,
-        )
+        return urgent("The {at.label} will freeze again {when}. {way_to_warm(played, at)}", at)
       }
     }
   }
@@ -127,13 +124,27 @@ fn band_in_danger(played: Game, outlooks: [Outlook]) -> Advice? {
 
 fn urgent(text: Str, about: Latitude) -> Advice { Advice { text, about, is_urgent: true } }
 
+// The mirrors on a held band aren't the player's to move, since the year's end shares them out
+// again.
 fn way_to_cool(played: Game, at: Latitude) -> Str {
-  if played.estate.count(:mirror, at) > 0 { return "Park a mirror." }
-  if played.estate.count(:greenhouse, at) > 0 { return "Sell a greenhouse." }
-  if forecast.is_flooded_by_neighbors_aid(played, Int(at)) {
-    "The aid on its neighbors is warming it, so take that away or farm elsewhere."
-  } else {
+  estate = played.estate
+  if estate.count(:mirror, at) > 0 and not estate.is_on(:hold, at) { return "Park a mirror." }
+  if estate.count(:greenhouse, at) > 0 { return "Sell a greenhouse." }
+  if not forecast.is_flooded_by_neighbors_aid(played, at) {
     "Nothing nearby can cool it in time, so farm elsewhere."
+  } else if at.neighbors().any(it => estate.is_on(:hold, it) and estate.count(:mirror, it) > 0) {
+    "The aid on its neighbors is warming it, so take away all but the held mirrors, or farm elsewhere."
+  } else {
+    "The aid on its neighbors is warming it, so take that away or farm elsewhere."
+  }
+}
+
+// A held band that's going to freeze will have had every mirror that's left for it.
+fn way_to_warm(played: Game, at: Latitude) -> Str {
+  if played.estate.is_on(:hold, at) {
+    "Give it greenhouses, or launch more mirrors for the held bands to share."
+  } else {
+    "Give it mirrors or greenhouses."
   }
 }
 

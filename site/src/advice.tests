@@ -1,11 +1,12 @@
-import ./estate { Item }
-import ./helpers { first_years, game_after, nearly_won_until, orders_in, quiet_until }
+import ./estate { Item, Switches }
+import ./helpers {
+  first_years, game_after, game_during, nearly_won_until, orders_in, quiet_until, switching,
+}
 import ./worlds { World }
 
 // The advice after a plan's last line, before that year is ended.
 fn advice_after(plan: Str, world: World = :hibernia) -> Advice {
-  orders = orders_in(plan)
-  played = game.replay(world, orders[..orders.size - 1])
+  played = game_during(plan, world: world)
   advise(played, forecast.outlooks(played))
 }
 
@@ -58,10 +59,10 @@ test "a flood that the sun alone brings isn't blamed on the neighbors' aid" {
 
 // Over the next ten years, or as many of them as the game has.
 fn floods_to_come(played: Game, at: Latitude) -> Int {
-  var bands = copy played.estate.bands, floods = 0
+  var owned = copy played.estate, people = copy played.colony, floods = 0
   for _ in played.year()..=min(played.year() + 9, 40) {
-    bands = climate.after_a_year(bands)
-    if bands[Int(at)].temperature >= 2200 { floods += 1 }
+    _ = game.run_year(edit owned, edit people)
+    if owned.band(at).temperature >= 2200 { floods += 1 }
   }
 
   floods
@@ -74,6 +75,7 @@ fn follow_flood_advice(edit played: Game) -> Bool {
   if not (told.text.contains("will flood") or told.text.contains("under water")) { return false }
   for (remedy, item) in [("Park a mirror", Item.mirror), ("Sell a greenhouse", :greenhouse)] {
     if told.text.contains(remedy) {
+      expect not (item == :mirror and played.estate.is_on(:hold, at))
       expect played.apply(:remove(item, at))
       return true
     }
@@ -82,6 +84,7 @@ fn follow_flood_advice(edit played: Game) -> Bool {
   var stripped = copy played
   for beside in Latitude.all.filter(it => (Int(it) - Int(at)).abs() == 1) {
     for item in Item.all {
+      if item == :mirror and played.estate.is_on(:hold, beside) { continue }
       while stripped.apply(:remove(item, beside)) {}
     }
   }
@@ -98,7 +101,20 @@ test "the advice on a flood can be followed, and blames the neighbors just when 
   order_count: u8,
   heated: Latitude,
 ) {
-  var played = game_after(world, order_count, [])
+  heat_and_follow_advice(game_after(world, order_count, []), heated)
+}
+
+test "the advice on a flood can be followed whichever switches are on" (
+  world: World,
+  order_count: u8,
+  heated: Latitude,
+  switches: [Switches; 9],
+) {
+  heat_and_follow_advice(game_after(world, order_count, switching(switches)), heated)
+}
+
+fn heat_and_follow_advice(start: Game, heated: Latitude) {
+  var played = copy start
   for year in 0..12 {
     if year < 4 {
       for item in [Item.dust, :mirror, :greenhouse] {
@@ -211,4 +227,33 @@ test "the advice tells of no flood or draining after year 40" {
     == "The Equator will flood this year. The aid on its neighbors is warming it, so take that away or farm elsewhere."
   expect advice_after(nearly_won_until(36) + heated).text
     == "The Equator will flood this year. Nothing nearby can cool it in time, so farm elsewhere."
+}
+
+test "a held band that will flood isn't told to park a mirror" {
+  plan = "+2m4 +5d4 w24\n+1d4 +2g4\n+1d4 +2g4\n+3f4 +h4\n."
+  equator = game_during(plan, world: :ember).estate.band(:equator)
+  expect (words.degrees(equator.temperature), equator.aid.mirrors) == ("12.2°", 1)
+  expect game_during(plan + "\n.", world: :ember).estate.parked_mirrors == 2
+  expect advice_after(plan + each("\n.", "\n+1m4"), world: :ember).text
+    == "The Equator will flood in 3 years. Sell a greenhouse."
+  expect advice_after(plan + "\n+1m4 -h4", world: :ember).text
+    == "The Equator will flood in 2 years. Park a mirror."
+}
+
+test "a flood isn't blamed on mirrors that a held neighbor is about to lose" {
+  heated = nearly_won_until(26) + "\n+6m3 +6m5 +4g3 +4g5\n.\n"
+  expect advice_after(heated + "+h3").text
+    == "The Equator will flood this year. The aid on its neighbors is warming it, so take away all but the held mirrors, or farm elsewhere."
+  expect advice_after(heated + "+h3 +h5 -4g3 -4g5").text
+    == "The Equator will flood this year. Nothing nearby can cool it in time, so farm elsewhere."
+}
+
+test "a held band that will freeze isn't told to aim the mirrors that it'll get anyway" {
+  // The South Barrens have lost their aid, and their six mirrors are parked or on other bands.
+  stripped = first_years(:hibernia, 18) + "\n-6m7 -4g7 -6m1"
+  expect advice_after(stripped).text
+    == "The South Barrens will freeze again in 3 years. Give it mirrors or greenhouses."
+  expect not advice_after(stripped + " +h7").text.contains("freeze")
+  expect advice_after(stripped + " +6m0 +6m8 +h7").text
+    == "The South Barrens will freeze again in 3 years. Give it greenhouses, or launch more mirrors for the held bands to share."
 }

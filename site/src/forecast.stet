@@ -181,16 +181,18 @@ pub fn outlooks(played: Game) -> List<Outlook> {
 }
 
 // Whether taking the mirrors and greenhouses off a band's neighbors would spare it a year of flood.
-// Their dust stays, since the player can't take that back.
-pub fn is_flooded_by_neighbors_aid(played: Game, at: Size) -> Bool {
+// Their dust stays, since the player can't take that back, and so do the mirrors of one that's
+// held.
+pub fn is_flooded_by_neighbors_aid(played: Game, at: Latitude) -> Bool {
   years = years_in_sight(played)
   var stripped = Prospect(played)
-  for beside in Latitude.all.filter(it => (Int(it) - at).abs() == 1) {
+  for beside in at.neighbors() {
     while stripped.estate.remove(:greenhouse, beside) {}
+    if stripped.estate.is_on(:hold, beside) { continue }
     while stripped.estate.remove(:mirror, beside) {}
   }
 
-  years_flooded(stripped, at, years) < years_flooded(Prospect(played), at, years)
+  years_flooded(stripped, Int(at), years) < years_flooded(Prospect(played), Int(at), years)
 }
 
 fn years_flooded(start: Prospect, at: Size, years: Size) -> Size {

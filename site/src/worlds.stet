@@ -21,6 +21,10 @@ pub table Latitude | label: Str      | span: Str   | sunlight: Sunlight {
 
 pub Latitude is Json
 
+pub fn Latitude.neighbors(self) -> List<Latitude> {
+  Latitude.all.filter(other => (Int(other) - Int(self)).abs() == 1)
+}
+
 pub const max_plots = 7
 pub type Plots = Int where 0 <= it <= max_plots
 
