@@ -1,8 +1,10 @@
 // The one thing that most needs the player's attention.
 import ./climate { Aid }
+import ./estate { Estate, Standing }
 import ./farming
 import ./forecast { Outlook }
 import ./game { Game }
+import ./standing
 import ./words
 import ./worlds { Latitude }
 
@@ -74,7 +76,7 @@ pub fn advise(played: Game, outlooks: [Outlook]) -> Advice {
 
   if danger is some(warning) { return warning }
   has_thawed = played.estate.bands.any(band => band.temperature >= climate.thaw_point)
-  if has_thawed { on_growing(played) } else { on_the_first_thaw(played, outlooks) }
+  if has_thawed { on_growing(played, outlooks) } else { on_the_first_thaw(played, outlooks) }
 }
 
 spec fn is_lost_in(played: Game, outlooks: [Outlook], at: Latitude, years: Int) -> Bool {
@@ -162,7 +164,12 @@ fn on_the_first_thaw(played: Game, outlooks: [Outlook]) -> Advice {
 
   best = farmland.max_by(at => (at.sunlight, estate.limit(:farm, at)))
     else panic("every world has farmland")
-  match Latitude.all.filter(at => estate.band(at).aid != Aid {}) {
+
+  // What counts is where the aid will be once the standing orders have moved it.
+  prepared = standing.carried_out(estate)
+  aided =
+    Latitude.all.filter(at => prepared.band(at).aid != Aid {} or estate.is_on(:keep_dusted, at))
+  tip = match aided {
     [] => Advice {
       text: "Ice reflects most of the light. Put all you have on one band: try five loads of dust and two mirrors on the {best.label}.",
       about: best,
@@ -175,10 +182,12 @@ fn on_the_first_thaw(played: Game, outlooks: [Outlook]) -> Advice {
       text: "The {at.label} can't hold unaided. Put all you have on the {best.label} instead.",
       about: best,
     }
-    [at] if estate.obstacle(:dust, at) is none => Advice {
-      text: "Keep the dust on the {at.label} at five loads, since one is buried each year.",
-      about: at,
-    }
+    [at]
+      if estate.obstacle(:dust, at) is none
+        and not estate.is_on(:keep_dusted, at) => return Advice {
+          text: "Keep the dust on the {at.label} at five loads, since one is buried each year. Switch on Keep dusted to have that done for you.",
+          about: at,
+        }
     [at] => Advice {
       text: "Add what warmth you can afford to the {at.label}, and end the year. Once it passes the tipping point, the melt feeds itself.",
       about: at,
@@ -187,9 +196,32 @@ fn on_the_first_thaw(played: Game, outlooks: [Outlook]) -> Advice {
       text: "Warmth that's spread thin leaks away. Put it all on one band until that thaws.",
     }
   }
+
+  if not has_rival(prepared, tip.about) { return tip }
+  Advice { ..tip, text: "{tip.text} Switch off the other bands' standing orders first." }
 }
 
-fn on_growing(played: Game) -> Advice {
+// Whether a standing order on another band takes credits or mirrors that are meant for this one.
+// Until the player has chosen a band, any standing order might.
+fn has_rival(prepared: Estate, chosen: Latitude?) -> Bool {
+  var is_ahead = true
+  for other in standing.serving_order(prepared) {
+    if other == chosen {
+      is_ahead = false
+      continue
+    }
+
+    is_first_to_mirrors = is_ahead and (chosen.map(at => prepared.is_on(:hold, at)) else true)
+    takes_mirrors = is_first_to_mirrors or prepared.count(:mirror, other) > 0
+    if prepared.is_on(:keep_dusted, other) or (prepared.is_on(:hold, other) and takes_mirrors) {
+      return true
+    }
+  }
+
+  false
+}
+
+fn on_growing(played: Game, outlooks: [Outlook]) -> Advice {
   claim not result.is_urgent
 
   (estate, colony) = (played.estate, played.colony)
@@ -227,7 +259,25 @@ fn on_growing(played: Game) -> Advice {
   }
 
   Advice {
-    text: "The farms grow {harvest} of the {colony.original} rations that you need. Thaw another band with dust and mirrors, or warm a cool one to 12° for a full crop.",
+    text: "The farms grow {harvest} of the {colony.original} rations that you need. {way_to_grow(estate, outlooks)}",
+  }
+}
+
+fn way_to_grow(owned: Estate, outlooks: [Outlook]) -> Text {
+  farmland = Latitude.all.filter(at => owned.limit(:farm, at) > 0)
+  for at in farmland.filter(it => owned.band(it).temperature < climate.thaw_point) {
+    if outlooks[Int(at)].thaws is some(years) and Standing.all.any(it => owned.is_on(it, at)) {
+      return "With its standing orders, the {at.label} will thaw {words.in_years(years)}."
+    }
+  }
+
+  cool = farmland.filter(
+    at => climate.thaw_point <= owned.band(at).temperature < farming.best_crop_point
+  )
+  if not cool.is_empty() and cool.all(at => owned.is_on(:hold, at)) {
+    "Thaw another band with dust and mirrors."
+  } else {
+    "Thaw another band with dust and mirrors, or warm a cool one to 12° for a full crop."
   }
 }
 

@@ -257,3 +257,52 @@ test "a held band that will freeze isn't told to aim the mirrors that it'll get 
   expect advice_after(stripped + " +6m0 +6m8 +h7").text
     == "The South Barrens will freeze again in 3 years. Give it greenhouses, or launch more mirrors for the held bands to share."
 }
+
+const add_warmth = "Add what warmth you can afford to the Equator, and end the year. Once it passes the tipping point, the melt feeds itself."
+
+test "the tip on dust names the switch, and none asks for the dust that it will buy" {
+  expect advice_after("+4d4").text
+    == "Keep the dust on the Equator at five loads, since one is buried each year. Switch on Keep dusted to have that done for you."
+
+  expect advice_after(each("+k4", "+4d4 +k4", "+2m4 +k4\n.")).text == add_warmth
+}
+
+test "the opening advice goes by where the standing orders will put the aid" {
+  expect advice_after("+5d4 +1m3 +1m5 +h3 +h4 +h5").text == add_warmth
+  expect advice_after("+2m4 -2m4 +h4").text.starts_with("Keep the dust on the Equator")
+  expect advice_after("+k3 +k4").text.starts_with("Warmth that's spread thin")
+}
+
+test "the player is told to switch off a standing order that would work against a tip" {
+  // On Thule the tips are for the North Tropic, and the Equator is warmer.
+  (plan, has_rival) = each(
+    ("+k4", true),
+    ("+2m4 +h4", true),
+    ("+h3 +h4", true),
+    ("+k3 +k5", true),
+    ("+1m4 +h4 +1g3", true),
+    ("+h4", false),
+    ("+h3 +h5", false),
+    ("+2m4", false),
+    ("+1m4 +1g3", false),
+    ("+2m3 +k3 +h3 +h5", false),
+  )
+  told = advice_after(plan, world: :thule).text
+  expect told.ends_with(". Switch off the other bands' standing orders first.") == has_rival
+}
+
+test "the tip on growing doesn't ask for a thaw or a warming that standing orders will bring" {
+  farmed = "+2m4 +k4" + "\n.".repeat(6) + "\n+4f4 w24"
+  grow = "The farms grow 40 of the 300 rations that you need. "
+  expect advice_after(farmed).text
+    == grow + "Thaw another band with dust and mirrors, or warm a cool one to 12° for a full crop."
+  expect advice_after(farmed + " +h4").text == grow + "Thaw another band with dust and mirrors."
+
+  dusted = first_years(:hibernia, 7) + "\nw10 +k5"
+  expect advice_after(dusted).text
+    == grow + "With its standing orders, the South Tropic will thaw in 4 years."
+  for years in [3, 4] {
+    reached = game_during(dusted + "\n.".repeat(years)).estate.band(:south_tropic).temperature
+    expect (reached >= 0) == (years == 4)
+  }
+}

@@ -45,7 +45,7 @@ spec fn is_served_before(bands: [Band], first: Latitude, second: Latitude) -> Bo
   a > b or (a == b and Int(first) < Int(second))
 }
 
-fn serving_order(owned: Estate) -> List<Latitude> {
+pub fn serving_order(owned: Estate) -> List<Latitude> {
   claim every at: Latitude { result.has(at) }
   claim every later in 0..result.size {
     every earlier in 0..later {
