@@ -35,3 +35,7 @@
   .top h1 { font-size: clamp(1rem, 4.4vw, 1.45rem) }
   .planet { grid-template-rows: clamp(400px, 68vw, 560px) auto }
 }
+
+@media (width <= 640px) {
+  .planet { grid-template-rows: auto auto }
+}

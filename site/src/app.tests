@@ -66,7 +66,9 @@ test "in half a screen, tabbing to the greenhouses doesn't leave them behind the
 test "Tab brings every control into view, whatever the window's size" {
   set_time_limit(240s)
   (width, height) = each((320, 640), (700, 600), (900, 700), (1280, 800))
-  tab = open_game(plan: first_years(:hibernia, 13))
+
+  // The standing order's bill makes the bottom bar as tall as it gets.
+  tab = open_game(plan: first_years(:hibernia, 13) + " +k0")
   tab.resize(width, height)
   tab.press("tab")
   while tab.count(css(".vault :focus")) == 0 {
@@ -135,6 +137,6 @@ test "random clicks never break the page or lose a colonist" {
 test "a band that relies on its neighbors' aid isn't said to have its own" {
   set_time_limit(120s)
   tab = open_game(world: :ember, plan: first_years(:ember, 21) + "\n-6m1 -4g1")
-  expect tab.texts(css("#band-north_barrens .holdings")) == ["5 farm"]
+  expect tab.texts(css("#band-north_barrens :is(.farms, .holdings)")) == ["5/5 plots farmed", ""]
   expect tab.texts(css("#band-north_barrens .outlook")) == ["Needs aid"]
 }

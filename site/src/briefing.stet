@@ -37,7 +37,7 @@ pub view Briefing(on.close) {
         <b>"Keep dusted"</b>
         " tops up a band that's below 0° to five loads, as far as your credits go. "
         <b>"Hold at 12°"</b>
-        " shares out the parked mirrors and those on held bands, and parks the rest. Each gets the fewest that bring it to 12°, or else all that are left, up to six. It never launches a mirror or sells a greenhouse, so a held band can still flood."
+        " shares out the parked mirrors and those on held bands, and parks the rest. Each gets the fewest that bring it to 12°, or else all that are left, up to six. It never launches a mirror or sells a greenhouse, so a held band can still flood. The list of bands marks both in amber."
       </Step>
     </ol>
     <button class="primary" autofocus on.click={on.close()}>

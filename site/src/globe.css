@@ -6,13 +6,12 @@
   overflow: clip;
 }
 
-/* The globe fills the middle nine tenths of the canvas's height, and so does the list beside it.
-   The list needs a certain height, so in a narrow window it lies over the globe's night side. */
+/* The globe fills the middle nine tenths of the canvas's height, and so does the list beside it. */
 .scene {
-  --list-width: 14.2rem;
-  --height: min(100cqh, max(400px, (100cqw - var(--list-width)) * 0.9));
+  --list-width: 14.6rem;
+  --height: min(100cqh, (100cqw - var(--list-width)) * 0.9);
   position: relative;
-  width: min(100cqw, var(--height) / 0.9 + var(--list-width));
+  width: calc(var(--height) / 0.9 + var(--list-width));
   height: var(--height);
 }
 
@@ -26,8 +25,20 @@ canvas {
 
 .beside { position: absolute; inset: 5% 0 5% auto; width: var(--list-width) }
 
+/* Here band_list.css has smaller type. */
+@container (width < 42rem) {
+  .scene { --list-width: 13.2rem }
+}
+
+/* The sky can run to the window's edge, which leaves the globe a little larger. */
+@media (1000px < width <= 1180px) {
+  .stage { margin-left: -18px }
+}
+
+/* A phone hasn't the width for rows that are level with a whole globe, so they go under it. */
 @media (width <= 640px) {
-  .stage { margin-left: -10px }
-  .scene { --list-width: 9.8rem }
-  canvas { left: -26px }
+  .stage { container-type: inline-size; padding-bottom: 10px }
+  .scene { --height: min(54cqw, 300px); width: 100%; height: auto }
+  canvas { position: static; display: block; height: var(--height); margin-inline: auto }
+  .beside { position: static; width: auto; height: 18rem }
 }

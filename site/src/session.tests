@@ -154,6 +154,7 @@ test "a game that an earlier version saved opens as it was left, with its record
   expect tab.texts(css(".stores dd"))[..3] == ["128", "+40 a year", "84"]
   expect tab.stored(:local, "cold-planet.campaign") == earlier_save and not tab.is_visible(notice)
   expect not tab.is_checked("Keep dusted") and not tab.is_checked("Hold at 12°")
+  expect tab.count(css(".band .standing")) == 0
 
   for _ in 0..2 { tab.click("Undo") }
   expect tab.texts(css("#year, #band-south_cap .holdings")) == ["Ember · Year 4 of 40", "1 mirror"]

@@ -42,5 +42,5 @@ button {
 @media (width <= 640px) {
   button { height: auto; min-height: 2.4rem; padding-inline: 5px; line-height: 1.1 }
   .add { white-space: normal }
-  label { min-height: 2rem; align-items: center }
+  label { min-height: 2rem; align-content: center }
 }

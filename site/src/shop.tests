@@ -19,6 +19,8 @@ test "the switches are the chosen band's own, and are saved, undone and wound ba
 
   tab.reload()
   expect tab.is_visible("Hibernia · Year 3 of 40") and switches(tab) == (true, true)
+  expect tab.texts(css("#band-equator .standing"))
+    == ["4 dust, Keep dusted", "2 mirror, Hold at 12°"]
   tab.click(css("#band-north_tropic"))
   expect switches(tab) == (false, false)
   tab.click(css("#band-equator"))
@@ -28,7 +30,7 @@ test "the switches are the chosen band's own, and are saved, undone and wound ba
   expect tab.is_visible("Hibernia · Year 3 of 40") and switches(tab) == (true, true)
   tab.click("New game")
   tab.click(css("#world-thule"))
-  expect switches(tab) == (false, false)
+  expect switches(tab) == (false, false) and tab.count(css(".band .standing")) == 0
 }
 
 test "Keep dusted changes the forecasts at once, and one Undo takes back its year" {

@@ -73,5 +73,5 @@ dd { font-size: 1.45rem; font-weight: 600 }
   .vault { position: sticky; bottom: 0; box-shadow: 0 -6px 18px var(--space) }
 
   /* Whatever takes the focus is scrolled clear of the bar. */
-  :global(.game > section :is(button, [tabindex])) { scroll-margin-bottom: 12rem }
+  :global(.game > section :is(button, input, [tabindex])) { scroll-margin-bottom: 12rem }
 }
