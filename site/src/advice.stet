@@ -70,6 +70,9 @@ pub fn advise(played: Game, outlooks: [Outlook]) -> Advice {
   unfed = played.colony.awake - played.colony.food
   if unfed > 0 {
     hunger = "There's no food for {unfed} of the workers. They'll go back to sleep, and nobody will earn this year."
+
+    // This is where it parts from "There's no food left".
+    prove hunger[16] == 'f'
     warning = danger else return Advice { text: hunger, is_urgent: true }
     return Advice { ..warning, text: "{hunger} {warning.text}" }
   }

@@ -127,10 +127,17 @@ pub fn after_a_year(bands: [Band]) -> List<Band> {
 pub spec fn spec_temperature(bands: [Band], at: Int) -> Int {
   require 0 <= at < bands.size
 
+  spec_temperature_with(bands, at, bands[at].aid.mirrors)
+}
+
+// The same, if the band had this many mirrors.
+pub spec fn spec_temperature_with(bands: [Band], at: Int, mirrors: Int) -> Int {
+  require 0 <= at < bands.size
+
   (now, aid) = (bands[at].temperature, bands[at].aid)
   ice = min(max(-now, 0), 1000)
   kept = 750 - (400 - 40 * aid.dust) * ice / 1000
-  absorbed = (bands[at].sunlight + 30 * aid.mirrors) * kept
+  absorbed = (bands[at].sunlight + 30 * mirrors) * kept
   lost = 225_000 + 30 * now - 10_000 * aid.greenhouses
   north = bands[max(at - 1, 0)].temperature
   south = bands[min(at + 1, bands.size - 1)].temperature
@@ -177,8 +184,8 @@ pub spec fn is_no_warmer(a: Band, b: Band) -> Bool {
     and a.aid.greenhouses <= b.aid.greenhouses
 }
 
-// Nothing that the player buys can backfire: with more aid or more warmth anywhere, no band ends
-// the year colder.
+// The climate never turns aid against the player: with more aid or more warmth anywhere, no band
+// ends the year colder.
 pub proof fn aid_never_cools(less: [Band], more: [Band], at: Size) {
   require at < less.size and less.size == more.size
   require every i in 0..less.size { is_no_warmer(less[i], more[i]) }

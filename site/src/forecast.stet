@@ -43,12 +43,37 @@ pub fn as_it_stands(start: Prospect, years: Size) -> Future {
 
   var now = copy start
   var future: Future = [now.estate.bands]
-  for _ in 0..years {
+  for year in 0..years {
+    invariant now == after_ending(start, year)
+
     now = a_year_later(now)
     future.push(now.estate.bands)
   }
 
   future
+}
+
+// A player who only ends years gets just the planet, credits and colony that were forecast.
+pub proof fn forecasts_come_true(start: Game, years: Size) {
+  claim if only_ending(start, years) returns later {
+    Prospect(later) == after_ending(Prospect(start), later.past.size - start.past.size)
+  }
+}
+
+// This is only for claims. It ends fewer years if the game is over first.
+fn only_ending(start: Game, years: Size) -> Game {
+  claim Prospect(result) == after_ending(Prospect(start), result.past.size - start.past.size)
+  claim result.past.size == start.past.size + years or result.outcome() is not none
+
+  var played = copy start
+  for year in 0..years {
+    invariant played.past.size == start.past.size + year
+    invariant Prospect(played) == after_ending(Prospect(start), year)
+
+    if not played.apply(:end_year) { break }
+  }
+
+  played
 }
 
 // A band's temperature some years after all the planet's aid is taken away.
@@ -228,8 +253,11 @@ fn played_on(start: Game, orders: [Order]) -> Game {
     // Only the end of a year moves a temperature, and the abandoned planet has that year too.
     invariant is_above_abandoned(played.estate.bands, bands, played.past.size - first)
 
-    proof stays_above_abandoned(played.estate.bands, bands, played.past.size - first)
+    spec was = played
     _ = played.apply(order)
+    proof if played.past.size > was.past.size {
+      stays_above_abandoned(played.past[was.past.size].bands, bands, was.past.size - first)
+    }
   }
 
   played
@@ -348,22 +376,37 @@ pub fn next_harvest(now: Estate) -> Size {
 // How many years everyone is fed for, if `woken` more are woken now and nothing else is done. It's
 // none if the food lasts past the horizon.
 fn years_of_food(colony_now: Colony, estate_now: Estate, woken: Int = 0) -> Int? {
+  spec start = after_waking(Prospect { estate: estate_now, colony: colony_now }, woken)
+  claim is_fed_for(start, result else 11)
+  claim if result is some(years) { 0 <= years <= 10 and not is_fed_for(start, years + 1) }
+
   // Food is said to last if, and only if, there are workers and this year's rations for them.
   claim if woken == 0 {
     (result != some(0)) == (1 <= colony_now.awake <= colony_now.food)
   }
 
-  var colony = copy colony_now, estate = copy estate_now
-  _ = colony.wake(woken)
+  var now = after_waking(Prospect { estate: estate_now, colony: colony_now }, woken)
   for year in 0..=horizon {
-    invariant if woken == 0 {
-      if year == 0 { colony == colony_now } else { 1 <= colony_now.awake <= colony_now.food }
-    }
+    invariant now == after_ending(start, year) and is_fed_for(start, year)
 
-    if game.run_year(edit estate, edit colony).unfed > 0 or colony.awake == 0 { return year }
+    if not (1 <= now.colony.awake <= now.colony.food) { return year }
+    now = a_year_later(now)
   }
 
   none
+}
+
+fn after_waking(start: Prospect, count: Int) -> Prospect {
+  var woken = copy start
+  _ = woken.colony.wake(count)
+  woken
+}
+
+// Each of these years begins with workers, and with a ration for every one of them.
+spec fn is_fed_for(start: Prospect, years: Int) -> Bool {
+  every year in 0..years {
+    1 <= after_ending(start, year).colony.awake <= after_ending(start, year).colony.food
+  }
 }
 
 // What the player is told of the food. `years(0)` means that it's short this year.
@@ -377,6 +420,16 @@ pub fn supply(played: Game, woken: Int = 0) -> Supply {
   claim if result == :past_horizon { played.year() <= 30 }
   claim if woken == 0 and played.year() <= 40 {
     (result != :years(0)) == (1 <= played.colony.awake <= played.colony.food)
+  }
+
+  // The food lasts for as long as is said, and a number of years is the most that it lasts.
+  spec start = after_waking(Prospect(played), woken)
+  claim if played.year() <= 40 {
+    match result {
+      :years(count) => is_fed_for(start, count) and not is_fed_for(start, count + 1)
+      :past_horizon => is_fed_for(start, 11)
+      :to_the_end => is_fed_for(start, 40 - played.past.size)
+    }
   }
 
   // There's no year to come, so this says how the last one went.

@@ -179,6 +179,17 @@ pub fn Game.apply(edit self, order: Order) -> Bool {
     }
   }
 
+  // A year's end adds to a band only what its own standing orders look after.
+  claim if order == :end_year {
+    every item: Item {
+      every at: Latitude {
+        @estate.count(item, at) <= old @estate.count(item, at)
+          or (item == :dust and old @estate.is_on(:keep_dusted, at))
+          or (item == :mirror and old @estate.is_on(:hold, at))
+      }
+    }
+  }
+
   // Credits come only from wages and scrap, and a mirror is parked only by the order to park it,
   // or by a standing one.
   claim if result {
@@ -296,14 +307,15 @@ pub fn replay(world: World, orders: [Order]) -> Game {
       }
     }
 
-    invariant if not orders[..given].any(it => adds_aid(it)) {
-      game.estate.bands.all(band => climate.is_abandoned_ice(band))
+    invariant every at: Latitude {
+      every which: Standing {
+        if game.estate.is_on(which, at) { orders[..given].has(:switch(which, at, true)) }
+      }
     }
 
-    proof if game.estate.bands.all(band => climate.is_abandoned_ice(band)) {
-      climate.ice_never_thaws_by_itself(game.estate.bands)
-    }
+    invariant if not orders[..given].any(it => adds_aid(it)) { is_untouched(game.estate) }
 
+    proof if is_untouched(game.estate) and not adds_aid(order) { stays_untouched(game, order) }
     _ = game.apply(order)
   }
 
@@ -318,6 +330,20 @@ spec fn has_switched_on(orders: [Order], item: Item, at: Latitude) -> Bool {
 // Hold at 12° isn't among these, since it has only the mirrors that were ordered by hand.
 spec fn adds_aid(order: Order) -> Bool {
   order is :add(:dust | :mirror | :greenhouse, _) | :switch(:keep_dusted, _, true)
+}
+
+spec fn is_untouched(owned: Estate) -> Bool {
+  owned.bands.all(band => climate.is_abandoned_ice(band))
+    and owned.parked_mirrors == 0
+    and owned.switches.all(it => not it.keep_dusted)
+}
+
+proof fn stays_untouched(start: Game, order: Order) {
+  require is_untouched(start.estate) and not adds_aid(order)
+  claim if after_order(start, order) returns later { is_untouched(later.estate) }
+
+  standing.no_aid_comes_from_nothing(start.estate)
+  climate.ice_never_thaws_by_itself(start.estate.bands)
 }
 
 // Nothing happens in a game but its orders, each in its turn.
