@@ -1,5 +1,5 @@
-// What the standing orders do as a year ends. This file can only change an estate by the purchases
-// and moves that the player has, so they do nothing that the player couldn't.
+// What the standing orders do as a year ends. They work by the purchases and moves that the player
+// has, so they do nothing that the player couldn't.
 import ./climate
 import ./estate { Estate }
 import ./worlds { Latitude, band_count }
@@ -55,13 +55,11 @@ pub spec fn is_dusted(was: Estate, now: Estate) -> Bool {
 spec fn got_its_dust(was: Estate, now: Estate, at: Int) -> Bool {
   require 0 <= at < band_count
 
-  if loads_added(was, now, at) < loads_wanted(was, at) {
-    now.credits < 6 and every later in 0..band_count {
-      if is_served_before(was, at, later) { loads_added(was, now, later) == 0 }
-    }
-  } else {
-    true
+  is_last_served = every later in 0..band_count {
+    if is_served_before(was, at, later) { loads_added(was, now, later) == 0 }
   }
+
+  loads_added(was, now, at) >= loads_wanted(was, at) or (now.credits < 6 and is_last_served)
 }
 
 spec fn is_paid_for(was: Estate, now: Estate) -> Bool {
@@ -201,7 +199,6 @@ fn hold(edit owned: Estate) {
   claim moves_only_mirrors(old owned, owned) and is_shared_out(old owned, owned)
 
   for done, at in Latitude.all {
-    invariant moves_only_mirrors(old owned, owned)
     invariant every band in 0..band_count {
       owned.bands[band].aid.mirrors
         == if band < done and owned.switches[band].hold {
@@ -216,7 +213,6 @@ fn hold(edit owned: Estate) {
 
   turns = serving_order(owned)
   for turn, at in turns {
-    invariant moves_only_mirrors(old owned, owned)
     invariant every band in 0..band_count {
       owned.switches[band].hold
         or owned.bands[band].aid.mirrors == (old owned).bands[band].aid.mirrors
@@ -244,8 +240,6 @@ fn hold(edit owned: Estate) {
       if band != Int(at) and got_its_mirrors(old owned, before, band) {
         got_its_mirrors(old owned, owned, band)
       }
-    } by {
-      cases band
     }
   }
 }
@@ -304,5 +298,14 @@ pub fn bill(owned: Estate) -> Bill {
     0
   })
 
-  Bill { paid: owned.credits - carried_out(owned).credits, wanted: loads * owned.price(:dust) }
+  prepared = carried_out(owned)
+
+  // With this, what's paid and what's wanted can be compared a band at a time.
+  prove owned.credits - prepared.credits
+    == 6 * Latitude.all.sum(at => loads_added(owned, prepared, Int(at)))
+  prove prepared.credits < 6 or every at: Latitude {
+    loads_added(owned, prepared, Int(at)) == loads_wanted(owned, Int(at))
+  }
+
+  Bill { paid: owned.credits - prepared.credits, wanted: loads * owned.price(:dust) }
 }
