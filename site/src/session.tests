@@ -161,3 +161,29 @@ test "a game that an earlier version saved opens as it was left, with its record
   tab.click("New game")
   expect tab.is_visible("won in 28 years")
 }
+
+// This is written out too.
+const save_with_switches = `{"world":"hibernia","orders":[{"add":["mirror","equator"]},{"switch":["keep_dusted","equator",true]},{"switch":["hold","north_tropic",true]},{"switch":["hold","south_cap",true]},{"switch":["hold","south_cap",false]},{"remove":["mirror","equator"]},"end_year"]}`
+
+test "a saved game with standing orders opens with what they did" {
+  set_time_limit(120s)
+  tab = open_saved_text(save_with_switches)
+  expect tab.texts(css(".band:has(.standing) :is(.name, .standing)"))
+    == ["North Tropic", "1 mirror, Hold at 12°", "Equator", "4 dust, Keep dusted"]
+  expect tab.texts(css("#credits dd"))[0] == "{120 - 40 - 30 + 24}"
+}
+
+test "two tabs that both end a year each pay for that year's dust, and see the other's switches" {
+  set_time_limit(120s)
+  first = open_game()
+  second = open_tab("/")
+  second.set_frame_rate(2)
+  first.click("Keep dusted")
+  second.click("Hold at 12°")
+  for tab in [first, second] { tab.click("End year") }
+  wait(1s)
+  for tab in [first, second] {
+    expect tab.is_checked("Keep dusted") and tab.is_checked("Hold at 12°")
+    expect tab.texts(css("#credits dd"))[0] == "{120 - 30 - 6 + 48}"
+  }
+}
