@@ -3,8 +3,9 @@
 A game about thawing a frozen world on a small budget. You have twelve workers, a vault of sleepers,
 and forty years. Pick a band of latitude, pile dust, mirrors and greenhouses on it, and end the
 year. Once a band passes its tipping point it stays thawed by itself, and you can farm it, wake more
-people, and move your mirrors on before they flood it. You win when everyone is awake and three
-harvests in a row have been enough for them all.
+people, and move your mirrors on before they flood it. Standing orders can take over the chores of
+replacing dust and moving mirrors. You win when everyone is awake and three harvests in a row have
+been enough for them all.
 
 The chart forecasts ten years for the chosen band, warns of floods and refreezing, and dims what
 comes after the end of year 40. There are three worlds and no chance. Undo takes back an order or a
@@ -57,8 +58,8 @@ tie. One Undo takes back the year's end with all that they did in it.
   gets as many as are left, up to six. The rest are parked. It never launches a mirror, takes one
   from a band that isn't held, or touches a greenhouse, so a held band can still flood.
 
-The list of bands marks each band's standing orders, and what their dust will cost is shown by End
-year, as an alarm if the credits won't stretch.
+The keys are K and H. The list of bands marks a standing order by showing the band's dust or mirrors
+in amber. What the dust will cost is shown by End year, as an alarm if the credits won't stretch.
 
 Every forecast shows what would happen if the player did nothing but end years, as though the game
 never stopped. So it counts the standing orders, and the wages or the hunger that decide what they
@@ -83,6 +84,9 @@ Where the brief was silent, these were decided:
   the tipping point keep their century.
 - From year 31, food that will last through year 40 reads "Enough to the end". Once that year is
   over, it still does if everyone was fed in it, and otherwise reads "Short this year".
+- An order that would leave a switch as it is gets refused, so that Undo always has an effect.
+- The list shows farms out of plots, and never covers the globe. Its rows are level with the globe's
+  stripes, except in a window of 640 pixels or less, where they go under the globe.
 
 The advice gives the first of these that applies:
 
@@ -93,7 +97,15 @@ The advice gives the first of these that applies:
 4. A flood or a frost within three years, or farms that are under water.
 5. A tip on what to do next.
 
-It never asks for what a standing order will do, or would undo.
+It never asks for what a standing order will do, or would undo:
+
+- It doesn't ask for a mirror to be parked on a held band, and leaves a held neighbor's mirrors out
+  when it looks for a way to cool one. It doesn't suggest switching off a neighbor's hold for that.
+- A held band that will freeze is told to get greenhouses, or more mirrors for the held bands to
+  share.
+- Before the first thaw, tips go by where the standing orders will put the aid, and say to switch
+  off any on other bands that would take the credits or the mirrors. Later, they tell of a thaw that
+  standing orders will bring, and don't ask for a held band to be warmed to 12°.
 
 ## What's proved
 
@@ -112,19 +124,32 @@ It never asks for what a standing order will do, or would undo.
 
 **The planet**
 
-- Temperatures change only as a year ends, and then just as the formula above says, in whole
-  hundredths of a degree. Nothing clamps them, and they stay between −75° and 90°.
-- Aid and farms come only from the player's orders. An order adds or removes one of the thing that
-  it names, on the band that it names. A year's end takes only a load of dust from each band, and a
-  farm from each that's flooded.
+- Temperatures change only as a year ends, and then just as the formula above says, with the aid
+  where the standing orders left it, in whole hundredths of a degree. Nothing clamps them, and they
+  stay between −75° and 90°.
+- Aid and farms come only from the player's orders, standing ones included. An order by hand adds or
+  removes one of the thing that it names, on the band that it names. After the standing orders, a
+  year's end takes only a load of dust from each band, and a farm from each that's flooded.
 - There's no scripted thaw. Every world starts with no aid and at −20° or colder, and stays that
-  cold in any game in which no dust, mirror or greenhouse is ordered.
-- More aid or more warmth anywhere never leaves a band colder, in that year or a later one.
+  cold in any game in which no dust, mirror or greenhouse is ordered, and Keep dusted is never on.
+- In the climate, more aid or more warmth anywhere never leaves a band colder, in that year or a
+  later one. With standing orders on it can, since they may then buy less dust or aim fewer mirrors.
+
+**The standing orders**
+
+- Every switch starts off, and only its own order throws it. That order changes nothing else, and is
+  refused just when the game is over or the switch is that way already.
+- Keep dusted and Hold at 12° do just what the rules above say, in the order that they give.
+- They change nothing but dust, the credits that pay for it at 6 a load, and where the mirrors are.
+  With no switch on they change nothing at all.
+- The bill has what they'll spend and what all the dust that they want would cost, and those differ
+  just when there are too few credits.
 
 **The budget and the saved game**
 
-- Credits start at 120, and change only by a purchase, a greenhouse's sale or the wages above. They
-  never go below zero, and no buying and selling within a year makes a profit.
+- Credits start at 120, and change only by a purchase, by hand or by Keep dusted, a greenhouse's
+  sale or the wages above. They never go below zero, and no buying and selling within a year makes a
+  profit.
 - While a game is on, a purchase is allowed just when there's room and credit for it, and for a
   farm, thawed and dry ground. An order that's refused changes nothing.
 - No band has more farms than plots, and every mirror is aimed or parked.
@@ -138,14 +163,18 @@ It never asks for what a standing order will do, or would undo.
   anywhere. Such a band stays thawed for the rest of the game, whatever the player orders.
 - From the tipping point or above, a band is thawed after a century with no aid, and from anywhere
   below it, it isn't. A band that holds unaided always has a tipping point, and has reached it.
-- The chart's lines, warnings and tipping point are the chosen band's own, and its forecasts run the
-  same climate as the game. A warning gives the first year of the flood or the frost. A band that
-  can be farmed gets one if, and only if, it would be lost as things stand, within ten years and by
-  the end of year 40. No band's forecast has a thaw, flood, frost or draining after that.
+- A player who only ends years gets just the planet, credits and colony that "As it stands" is drawn
+  from, for as long as the game goes on. "Dust kept up" is the same forecast with that switch on.
+- The chart's lines, warnings and tipping point are the chosen band's own. A warning gives the first
+  year of the flood or the frost. A band that can be farmed gets one if, and only if, it would be
+  lost as things stand, within ten years and by the end of year 40. No band's forecast has a thaw,
+  flood, frost or draining after that.
 - Given a farmable band's forecast, the list of bands warns of whichever danger comes first.
 - The next harvest that's forecast is what the farms will grow if the year is ended now.
 - Until year 40 is over, the food is found to be short this year just when the workers outnumber the
   rations, or none is awake, and it's never said to run out after that year.
+- Until then too, if the player only ends years, the food lasts for as long as the rations or the
+  note by Wake say. Where they give an exact number of years, it's short in the next.
 
 **The advice, while a game is on**
 
@@ -163,14 +192,17 @@ views, session.stet, the canvases or the browser's storage. So it's only tested 
 the right order, that a view asks about the right band, and that the answer is drawn.
 
 They're about calls that return, and only the climate is proved never to panic. Elsewhere, an index
-or a sum that isn't proved safe is checked as the page runs. `stet prove` assumes that four
-functions return where claims call them. Each only repeats work that the game itself does there.
+or a sum that isn't proved safe is checked as the page runs. `stet prove` assumes that six
+functions return where claims call them. Each only repeats work that the game or a forecast does.
 
 ## What's only tested
 
-Each world's sunlight, plots and colonists, the prices, how many more years the food will last and
-whether that's to the end, the records of wins, the goals, the news, the advice's other words and
-tips, the chart's scale, when its dust line is left out, and all that the page shows.
+Each world's sunlight, plots and colonists, the prices, the records of wins, the goals, the news,
+the advice's other words and tips, including that they respect the standing orders, the chart's
+scale, when its dust line is left out, and all that the page shows.
+
+That the standing orders' work could be done by hand is tested too. Games with random switches are
+played to their end beside a player who does the chores by allowed orders, and compared each year.
 
 Tests spell out every one of the fixed numbers and prices, and play each world to a win. In the page,
 they read back what's saved after buying aid on every band and after ending years up to the fortieth
@@ -184,13 +216,13 @@ It's all in site/src.
 
 | Files | What they hold |
 |-|-|
-| climate, colony, farming, worlds, estate, game | The rules and their claims |
+| climate, colony, farming, worlds, estate, standing, game | The rules and their claims |
 | forecast, plot, advice, chronicle, words | What's worked out from a game, for the player |
 | campaign, session, keys | The saved list of orders, and the page's state |
 | noise, terrain, surface, sphere, sky, works, chart_drawing | The two canvases' pictures |
 | app, and the files that have a style sheet | The views |
 
 The page uses Stet's look, icons, dialogs, toasts, tooltips and shortcuts, and extra/data_table for
-the logbook. The list of bands isn't a data table, since its rows are buttons that have to stay level
-with the globe's stripes. extra/undo isn't needed, since the saved orders are the history. The
-terrain has its own noise, because extra/perlin took over a second to make a map in a browser.
+the logbook. The list of bands isn't a data table, since its rows are buttons that stay level with
+the globe's stripes. extra/undo isn't needed, since the saved orders are the history. The terrain
+has its own noise, because extra/perlin took over a second to make a map in a browser.
