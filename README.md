@@ -36,11 +36,25 @@ year. The ice goes evenly between −10° and 0°.
 - A farm grows 4 rations at 0°, rising to 10 at 12°, by the temperature at the end of the year. Below
   0° it grows nothing. From 22° it grows nothing, and the band loses a farm each year.
 - A worker eats one ration as the year begins, and earns 2 credits.
+- Rations can be sold for a credit each, and can't be bought.
 
 **The three worlds' numbers and the prices are fixed.** A saved game is a list of orders that's
 replayed, and doesn't record its rules, so changing any of them would change saved games. That means
 each world's colonists, each band's plots and sunlight, and these prices: dust 6, a farm 30, a
-greenhouse 24 and 12 back when it's sold, and a mirror 40 and 5 more for each one bought before it.
+greenhouse 24 and 12 back when it's sold, a mirror 40 and 5 more for each one bought before it, and
+1 for a ration, sold ten at a time.
+
+### Selling rations
+
+"Sell 10", beside the rations, sells ten at once, and its key is R. With fewer in store it sells
+those, and says how many. With none, or once the game is over, it's disabled and R does nothing.
+
+A sale is an order, and is saved, undone and wound back like any other. Standing orders never make
+one. The forecasts, the advice and the cost of standing orders follow it at once. The logbook's
+"Earned" is wages alone.
+
+Running short is the player's gamble, so nothing asks them to confirm. No rations are held back from
+a sale, even those that let sleepers wake earlier in the year.
 
 ### Standing orders
 
@@ -87,17 +101,20 @@ Where the brief was silent, these were decided:
 - An order that would leave a switch as it is gets refused, so that Undo always has an effect.
 - The list shows farms out of plots, and never covers the globe. Its rows are level with the globe's
   stripes, except in a window of 640 pixels or less, where they go under the globe.
+- In such a window the advice sits on top of the bottom bar, so it shows whenever End year does. At
+  390 by 800 pixels, all of it and the whole globe can be seen without scrolling.
 
 The advice gives the first of these that applies:
 
-1. With no rations at all, that ending the year loses the game.
+1. With no rations at all, that ending the year loses the game. It says to undo the sale if one
+   emptied the stores this year, even if other orders came after it, and otherwise to go back.
 2. That too few years are left to win, when the run of full harvests plus the years left, counting
    this one, is less than three. A win may be out of reach sooner than this tells.
 3. That the workers outnumber the rations, followed by any warning of flood or frost.
 4. A flood or a frost within three years, or farms that are under water.
 5. A tip on what to do next.
 
-It never asks for what a standing order will do, or would undo:
+It never suggests selling rations. Nor does it ask for what a standing order will do, or would undo:
 
 - It doesn't ask for a mirror to be parked on a held band, and leaves a held neighbor's mirrors out
   when it looks for a way to cool one. It doesn't suggest switching off a neighbor's hold for that.
