@@ -3,6 +3,9 @@
 
 pub const first_crew = 12
 
+// This is fixed, since saved games are replayed with it.
+pub const rations_a_sale = 10
+
 pub type Headcount = Int where 0 <= it <= 10_000
 
 pub type Colony {
@@ -61,8 +64,26 @@ pub fn Colony.store(edit self, harvest: Size) {
   @food += harvest
 }
 
-// Waking people never leaves them, or anyone who was awake before, hungry in the coming year. That
-// holds for a second waking in the same year too, since this is about any colony.
+// How many rations the next sale would take. None are held back for the workers.
+pub fn Colony.sellable(self) -> Size {
+  claim result == min(@food, 10)
+
+  min(@food, rations_a_sale)
+}
+
+// Takes one sale's rations out of the stores, and returns how many that was.
+pub fn Colony.sell(edit self) -> Size {
+  claim result == old @sellable()
+  claim identical(self, Colony { ..old self, food: old @food - result })
+
+  sold = @sellable()
+  @food -= sold
+  sold
+}
+
+// Waking people never leaves them, or anyone who was awake before, hungry in the coming year,
+// though a sale after it can. That holds for a second waking in the same year too, since this is
+// about any colony.
 pub proof fn waking_leaves_nobody_hungry(colony: Colony, count: Int) {
   claim unfed_after_waking(colony, count) is none | some(0)
 }

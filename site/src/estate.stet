@@ -232,10 +232,14 @@ pub fn Estate.switch(edit self, standing: Standing, at: Latitude, is_on: Bool) -
   true
 }
 
-pub fn Estate.earn(edit self, wages: Size) {
-  claim identical(self, Estate { ..old self, credits: old @credits + wages })
+pub spec fn differs_only_by_credits(was: Estate, now: Estate, change: Int) -> Bool {
+  now.credits == was.credits + change and identical(now, Estate { ..was, credits: now.credits })
+}
 
-  @credits += wages
+pub fn Estate.earn(edit self, income: Size) {
+  claim identical(self, Estate { ..old self, credits: old @credits + income })
+
+  @credits += income
 }
 
 // What these farms grow in a year that leaves the bands like this.

@@ -17,12 +17,16 @@ pub const harvests_to_win = 3
 pub const wage = 2
 const first_food = 120
 
+// The credits that a ration sells for. It's fixed, like the prices in estate.stet.
+pub const ration_price = 1
+
 pub type Order =
   | add(Item, Latitude)
   | remove(Item, Latitude)
   | wake(Int)
   | end_year
   | switch(Standing, Latitude, is_on: Bool)
+  | sell_rations
 
 pub Order is Json
 
@@ -49,11 +53,11 @@ pub type Game {
   claim @colony.awake + @colony.asleep == @estate.world.colonists
   claim @past.size <= last_year
   claim every method { @estate.world == old @estate.world }
-  // Temperatures and stores change only as a year ends: the one by the energy balance, and the
-  // other by what the workers ate and what the farms grew.
+  // Temperatures change only as a year ends, by the energy balance. The stores change then by what
+  // the workers ate and what the farms grew, and otherwise only by a sale.
   claim every method {
     if @past.size == old @past.size {
-      @colony.food == old @colony.food
+      (@colony.food == old @colony.food or differs_only_by_sale(old self, self))
         and estate.same_temperatures(@estate.bands, old @estate.bands)
     } else {
       @past.size == old @past.size + 1
@@ -90,6 +94,16 @@ spec fn ate_and_harvested(was: Game, now: Game) -> Bool {
     and record.bands == standing.carried_out(was.estate).bands
     and record.workers == eaten
     and record.harvest == harvest
+}
+
+// Ten rations, or all that there were, have become as many credits, and all else is as it was.
+spec fn differs_only_by_sale(was: Game, now: Game) -> Bool {
+  sold = min(was.colony.food, 10)
+  now.colony.food == was.colony.food - sold
+    and estate.differs_only_by_credits(was.estate, now.estate, sold)
+    and (now.colony.awake, now.colony.asleep) == (was.colony.awake, was.colony.asleep)
+    and now.past == was.past
+    and now.full_harvests == was.full_harvests
 }
 
 pub fn Game.new(world: World) -> Game {
@@ -134,10 +148,19 @@ pub fn Game.apply(edit self, order: Order) -> Bool {
 
   // Whatever the order, more people are awake only if there's a year of food for them all.
   claim if @colony.awake > old @colony.awake { @colony.food >= @colony.awake }
-  claim if order != :end_year { @colony.food == old @colony.food }
+  claim if order is not :end_year | :sell_rations { @colony.food == old @colony.food }
   claim if order is :wake(count) and old @outcome() is none {
     result == (1 <= count <= old @colony.asleep and old @colony.awake + count <= old @colony.food)
   }
+
+  // While a game is on, any rations can be sold, however few that leaves.
+  claim if order == :sell_rations {
+    result == (old @outcome() is none and old @colony.food > 0)
+      and if result { differs_only_by_sale(old self, self) }
+  }
+
+  // Rations can't be bought.
+  claim if order != :end_year { @colony.food <= old @colony.food }
 
   // Nobody goes back to sleep while there's a ration for them.
   claim @colony.awake >= min(old @colony.awake, old @colony.food)
@@ -175,6 +198,7 @@ pub fn Game.apply(edit self, order: Order) -> Bool {
       :wake(_) => identical(@estate, old @estate)
       :switch(which, at, is_on) =>
         estate.differs_only_by_switch(old @estate, @estate, which, at, is_on)
+      :sell_rations => @estate.bands == old @estate.bands and @estate.farms == old @estate.farms
       :end_year => true
     }
   }
@@ -190,8 +214,8 @@ pub fn Game.apply(edit self, order: Order) -> Bool {
     }
   }
 
-  // Credits come only from wages and scrap, and a mirror is parked only by the order to park it,
-  // or by a standing one.
+  // Credits come only from wages, scrap and rations, and a mirror is parked only by the order to
+  // park it, or by a standing one.
   claim if result {
     @estate.credits == old @estate.credits + spec_income(old self, order)
   }
@@ -206,7 +230,7 @@ pub fn Game.apply(edit self, order: Order) -> Bool {
   }
 
   // No buying and selling within a year makes the colony richer.
-  claim if order != :end_year { cash_value(@estate) <= cash_value(old @estate) }
+  claim if order != :end_year { cash_value(self) <= cash_value(old self) }
 
   // Only the order to wake them wakes anyone.
   claim if result {
@@ -223,6 +247,7 @@ pub fn Game.apply(edit self, order: Order) -> Bool {
     :remove(item, at) => @estate.remove(item, at)
     :wake(count) => @colony.wake(count)
     :switch(which, at, is_on) => @estate.switch(which, at, is_on)
+    :sell_rations => @sell_rations()
     :end_year => {
       @end_year()
       true
@@ -234,6 +259,7 @@ spec fn spec_income(was: Game, order: Order) -> Int {
   match order {
     :add(item, _) => -was.estate.price(item)
     :remove(:greenhouse, _) => estate.greenhouse_refund
+    :sell_rations => min(was.colony.food, 10)
     :end_year => {
       wages = if was.colony.food >= was.colony.awake { 2 * was.colony.awake } else { 0 }
       wages - (was.estate.credits - standing.carried_out(was.estate).credits)
@@ -242,9 +268,18 @@ spec fn spec_income(was: Game, order: Order) -> Int {
   }
 }
 
-// The credits that there'd be if every greenhouse were sold.
-spec fn cash_value(owned: Estate) -> Int {
-  owned.credits + estate.greenhouse_refund * owned.bands.sum(band => band.aid.greenhouses)
+// The credits that there'd be if every greenhouse and every ration were sold.
+spec fn cash_value(played: Game) -> Int {
+  greenhouses = played.estate.bands.sum(band => band.aid.greenhouses)
+  played.estate.credits + estate.greenhouse_refund * greenhouses + played.colony.food
+}
+
+// Returns false if there are none.
+fn Game.sell_rations(edit self) -> Bool {
+  if @colony.food == 0 { return false }
+  sold = @colony.sell()
+  @estate.earn(ration_price * sold)
+  true
 }
 
 fn Game.end_year(edit self) {

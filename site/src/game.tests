@@ -1,5 +1,5 @@
 import ./farming
-import ./helpers { game_during, orders_in, winning_plan }
+import ./helpers { first_years, game_during, orders_in, quiet_until, winning_plan }
 
 fn after_years(start: Game, years: Int) -> Game {
   var game = copy start
@@ -101,4 +101,40 @@ test "a game that's over refuses a switch" {
   var game = after_years(game_during("+h4"), 11)
   expect not game.apply(:switch(:hold, :equator, false))
   expect not game.apply(:switch(:keep_dusted, :equator, true))
+}
+
+// A saved game is replayed, so changing either number would change it.
+test "a sale is fixed at ten rations for ten credits, and changes nothing else" {
+  start = game_during("+2m4 -1m4 +k3 w6", world: each(World.all))
+  var game = copy start
+  expect game.apply(:sell_rations)
+  expect (game.colony.food, game.estate.credits) == (110, 45)
+  expect (game.colony.awake, game.colony.asleep) == (18, start.colony.asleep)
+  expect game.estate.bands == start.estate.bands and game.estate.parked_mirrors == 1
+}
+
+test "the last sale takes what's left, and the next is refused" {
+  var game = game_during(".\nr10")
+  expect (game.colony.food, game.estate.credits) == (8, 244)
+  expect game.apply(:sell_rations) and not game.apply(:sell_rations)
+  expect (game.colony.food, game.estate.credits) == (0, 252)
+}
+
+test "rations that were sold wake nobody, and those that woke someone can still be sold" {
+  var game = game_during("r1")
+  expect not game.apply(:wake(99)) and game.apply(:wake(98))
+  expect game.apply(:sell_rations) and game.colony.awake == 110
+  expect after_years(game, 1).past.map(year => (year.workers, year.unfed, year.wages))
+    == [(100, 10, 0)]
+}
+
+test "standing orders that are short of credits sell no rations" {
+  game = game_during("+3g4 +k3 +k4 +k5\n.")
+  expect (game.colony.food, game.estate.credits) == (108, 24)
+}
+
+test "a game that's won or out of time refuses a sale" {
+  var game = replay(:hibernia, orders_in(each(first_years(:hibernia, 23), quiet_until(41))))
+  expect game.outcome() is not none and game.colony.food > 0
+  expect not game.apply(:sell_rations)
 }

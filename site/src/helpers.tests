@@ -1,7 +1,7 @@
 // Plans for tests to play. A plan has a line for each year. In it, "+2m4" adds two mirrors to band
 // 4, which is the equator, and "-1g3" removes a greenhouse from band 3. Dust is "d", a farm is "f",
 // "w6" wakes six sleepers, and "." does nothing. "+k4" switches on Keep dusted for band 4, and
-// "-h4" switches off Hold at 12°.
+// "-h4" switches off Hold at 12°. "r3" makes three sales of rations.
 import json { Json }
 import test_tabs { BrowserTab }
 import ./estate { Item, Standing, Switches }
@@ -21,6 +21,10 @@ pub fn orders_in(plan: Str) -> List<Order> {
 fn orders_in_word(word: Str) -> List<Order> {
   if word == "." { return [] }
   if word.strip_prefix("w") is some(count) { return [:wake(count.to_int() else panic("{word}"))] }
+  if word.strip_prefix("r") is some(count) {
+    return List.filled(count.to_int() else panic("{word}"), Order.sell_rations)
+  }
+
   if Standing.all.first_where(it => it.name[0] == word[1]) is some(which) {
     return [:switch(which, Latitude.all[Int(word[2] - '0')], word[0] == '+')]
   }
