@@ -4,7 +4,15 @@ import ./estate { Item, Standing }
 import ./session
 import ./worlds { Latitude, band_count }
 
-pub type Action = north | south | add(Item) | remove(Item) | flip(Standing) | end_year | undo
+pub type Action =
+  | north
+  | south
+  | add(Item)
+  | remove(Item)
+  | flip(Standing)
+  | sell_rations
+  | end_year
+  | undo
 
 pub const commands: List<Command<Action>> = [
   Command { id: :north, label: "Go north", keys: "w" },
@@ -17,6 +25,7 @@ pub const commands: List<Command<Action>> = [
   Command { id: :remove(:greenhouse), label: "Sell a greenhouse", keys: "shift+g" },
   Command { id: :flip(:keep_dusted), label: "Keep dusted, on or off", keys: "k" },
   Command { id: :flip(:hold), label: "Hold at 12°, on or off", keys: "h" },
+  Command { id: :sell_rations, label: "Sell rations", keys: "r" },
   Command { id: :end_year, label: "End the year", keys: "e" },
   Command { id: :undo, label: "Undo", keys: "mod+z" },
 ]
@@ -31,6 +40,7 @@ pub fn press(event: KeyEvent) {
     :add(item) => session.give(:add(item, session.selected))
     :remove(item) => session.give(:remove(item, session.selected))
     :flip(which) => session.flip(which, session.selected)
+    :sell_rations => session.give(:sell_rations)
     :end_year => session.end_year()
     :undo => session.undo()
   }

@@ -46,3 +46,19 @@ test "keys throw the chosen band's switches, even while one has the focus, and H
   tab.click("Keys")
   expect tab.is_visible("Keep dusted, on or off") and tab.is_visible("Hold at 12°, on or off")
 }
+
+test "R sells rations, but not behind a dialog, and Help explains it" {
+  set_time_limit(120s)
+  tab = open_game()
+  tab.press("r")
+  tab.click("Help")
+  tab.press("r")
+  expect tab.has_text(
+    css(".briefing"),
+    "sells 10 of them, or all that are left, at a fixed price of 1 credit each.",
+  )
+  tab.click("Keys")
+  expect tab.is_visible("Sell rations")
+  tab.press("escape")
+  expect tab.texts(css("#food dd"))[0] == "110"
+}

@@ -21,17 +21,22 @@
 .pods .open { background: var(--sun) }
 
 .stores { display: flex; gap: 1rem; line-height: 1.2 }
-.stores > div { min-width: 5rem }
-#food { min-width: 8.4rem }
+#harvest { min-width: 5rem }
 dt { color: var(--faint); font-size: 0.74rem; font-weight: 400 }
 dd { font-size: 1.45rem; font-weight: 600 }
 .note { color: var(--faint); font-size: 0.78rem; font-weight: 400 }
 .alarm { color: var(--flooded) }
 
+/* These fit their longest notes, so that Sell stays under the pointer as the notes change. */
+#credits { min-width: 5.7rem }
+#food { position: relative; flex: none; width: 8.4rem }
+#food dd { width: fit-content }
+#sell { position: absolute; inset: 0.3rem 0 auto auto; width: 4rem; padding-inline: 0 }
+
 .waking { display: grid; grid-template-columns: 1fr 92px; align-items: center; gap: 4px 10px }
 .waking input { width: 100%; min-width: 0 }
 .waking p { grid-column: 1 / -1 }
-#wake { border: 1px solid #3a4a70; background: #18233b; white-space: nowrap }
+#wake, #sell { border: 1px solid #3a4a70; background: #18233b; white-space: nowrap }
 .onward { height: 52px; padding-inline: 22px; font-size: 1.05rem; font-weight: 600 }
 
 /* The bill sits on the bar's edge, over End year, so that nothing moves as it comes and goes. */
@@ -59,13 +64,21 @@ dd { font-size: 1.45rem; font-weight: 600 }
 
   .census, .stores { grid-column: 1 / -1 }
   .census p { margin: 0 }
-  .stores { justify-content: space-between }
-  .stores > div, #food { min-width: 0 }
+  .stores { display: grid; grid-template-columns: 1fr auto 1fr; gap: 6px }
+  #credits, #harvest { min-width: 0 }
+  #food { width: 7.6rem }
+  #sell { top: 0; height: 2rem }
+  #harvest { justify-self: end }
   dd { font-size: 1.15rem }
   .note { font-size: 0.72rem }
   .waking { grid-template-columns: 1fr 84px; gap: 2px 8px }
   #bill { position: static; grid-area: 3 / 1 / auto / -1; padding: 0; border: 0; text-align: right }
   .onward { height: 46px; padding-inline: 12px; font-size: 0.95rem }
+}
+
+/* A sale can shorten this note, which would move Sell from under the player's finger. */
+@media (width <= 640px) {
+  .waking p { min-height: 2lh; line-height: 1.2 }
 }
 
 /* The credits stay in view while the page is scrolled to the shop. */

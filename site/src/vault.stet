@@ -52,25 +52,35 @@ view Census() {
 view Stores() {
   live lasts = forecast.supply(session.current)
 
-  <dl class="stores">
-    <div id="credits">
+  <div class="stores">
+    <dl id="credits">
       <dt>"Credits"</dt>
       <dd>{session.current.estate.credits.with_commas()}</dd>
       <dd class="note">
         if @lasts == :years(0) { "No pay this year" } else { "+{game.wage * @colony.awake} a year" }
       </dd>
+    </dl>
+    <div id="food" role="group" aria-label="Rations">
+      <dl>
+        <dt>"Rations"</dt>
+        <dd>{@colony.food.with_commas()}</dd>
+        <dd class="note" class.alarm={@lasts is :years(0..=2)}>{supply(@lasts)}</dd>
+      </dl>
+      <button
+        id="sell"
+        class="small"
+        disabled={session.is_over or @colony.sellable() == 0}
+        on.click={session.give(:sell_rations)}
+      >
+        "Sell {@colony.sellable()}"
+      </button>
     </div>
-    <div id="food">
-      <dt>"Rations"</dt>
-      <dd>{@colony.food.with_commas()}</dd>
-      <dd class="note" class.alarm={@lasts is :years(0..=2)}>{supply(@lasts)}</dd>
-    </div>
-    <div id="harvest">
+    <dl id="harvest">
       <dt>"Next harvest"</dt>
       <dd>"{session.next_harvest}"</dd>
       <dd class="note">"{@colony.awake} to feed"</dd>
-    </div>
-  </dl>
+    </dl>
+  </div>
 }
 
 fn supply(lasts: Supply) -> Text {

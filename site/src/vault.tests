@@ -1,5 +1,5 @@
 import test_tabs { BrowserTab, css }
-import ./helpers { first_years, open_game, orders_in, quiet_until }
+import ./helpers { first_years, nearly_won_until, open_game, orders_in, quiet_until }
 
 with test_tabs
 
@@ -186,4 +186,110 @@ test "the food is forecast with the harvests that standing orders will bring" {
   expect food_note(tab) == "Enough for 10+ years"
   tab.press("h")
   expect food_note(tab) == "Enough for 2 years"
+}
+
+fn rations_and_credits(tab: BrowserTab) -> (Text, Text) {
+  (tab.texts(css("#food dd"))[0], tab.texts(css("#credits dd"))[0])
+}
+
+test "a sale turns ten rations into credits at once, which the logbook doesn't count as earned" {
+  set_time_limit(120s)
+  tab = open_game()
+  tab.click("Sell 10")
+  expect rations_and_credits(tab) == ("110", "130") and food_note(tab) == "Enough for 9 years"
+  expect tab.attribute("Sleepers to wake", "max") == "98"
+  tab.click("End year")
+  expect rations_and_credits(tab) == ("98", "154")
+  tab.click("Logbook")
+  expect tab.texts(css("tbody td"))[..5] == ["1", "12", "24", "0", "98"]
+  tab.click("Close")
+  for _ in 0..2 { tab.click("Undo") }
+  expect rations_and_credits(tab) == ("120", "120")
+}
+
+test "two sales buy the greenhouse that brings the thaw a year sooner" {
+  set_time_limit(120s)
+  tab = open_game()
+  for key in ["m", "m", "d", "d", "d", "d", "d", "k"] { tab.press(key) }
+  expect rations_and_credits(tab) == ("120", "5")
+  expect tab.texts(css("#band-equator .outlook")) == ["Thaws in 6 years"]
+  for key in ["r", "r", "g"] { tab.press(key) }
+  expect rations_and_credits(tab) == ("100", "1") and food_note(tab) == "Enough for 8 years"
+  expect tab.texts(css("#band-equator .outlook")) == ["Thaws in 5 years"]
+}
+
+test "the bill follows a sale, and the standing orders spend what it brought" {
+  set_time_limit(120s)
+  tab = open_game()
+  for key in ["g", "g", "g", "k", "w", "k", "s", "s", "k"] { tab.press(key) }
+  expect bill(tab) == ("Standing orders: 48 of 90 credits", true)
+  for _ in 0..4 { tab.click("Sell 10") }
+  expect bill(tab) == ("Standing orders: 84 of 90 credits", true)
+  tab.click("Sell 10")
+  expect bill(tab) == ("Standing orders: 90 credits", false)
+  tab.click("End year")
+  expect tab.texts(css(".band .standing")) == List.filled(3, "4 dust, Keep dusted")
+  expect rations_and_credits(tab) == ("58", "32")
+}
+
+test "a player may sell the workers' own rations, and they then go hungry" {
+  set_time_limit(120s)
+  tab = open_game(plan: ".")
+  for _ in 0..10 { tab.click("Sell 10") }
+  expect rations_and_credits(tab) == ("8", "244") and food_note(tab) == "Short this year"
+  expect tab.texts(css("#sell")) == ["Sell 8"]
+  expect tab.texts(css("#advice"))[0].starts_with("There's no food for 4 of the workers.")
+  tab.click("End year")
+  expect census(tab) == "8 awake + 292 asleep = 300" and rations_and_credits(tab) == ("0", "244")
+  expect tab.texts(css("#advice"))
+    == ["There's no food left. Ending this year loses the game, so go back a year or more."]
+}
+
+test "with no rations left, Sell is disabled and R leaves nothing to undo" {
+  set_time_limit(120s)
+  tab = open_game(plan: ".")
+  for _ in 0..11 { tab.click(css("#sell")) }
+  expect rations_and_credits(tab) == ("0", "252") and tab.is_disabled("Sell 0")
+  tab.press("r")
+  expect rations_and_credits(tab) == ("0", "252")
+
+  // The keys still work, though the button was disabled while it had the focus.
+  tab.press("ctrl+z")
+  expect rations_and_credits(tab) == ("8", "244") and not tab.is_disabled("Sell 8")
+}
+
+test "nothing is sold once the game is won" {
+  set_time_limit(120s)
+  tab = open_game(plan: first_years(:hibernia, 23))
+  tab.click("Look at the planet")
+  before = rations_and_credits(tab)
+  expect tab.is_disabled("Sell 10")
+  tab.press("r")
+  expect rations_and_credits(tab) == before
+}
+
+test "Sell is beside the rations at any width, and covers no figure" {
+  set_time_limit(120s)
+  tab = open_game(plan: nearly_won_until(40))
+  expect rations_and_credits(tab).0.starts_with("1,")
+  for (width, height) in [(320, 640), (390, 800), (900, 700), (1001, 660), (1920, 1080)] {
+    tab.resize(width, height)
+    (button, figure) = (tab.bounding_box("Sell 10"), tab.bounding_boxes(css("#food dd"))[0])
+    expect 0.0 < button.x - figure.x - figure.width < 30.0
+    expect not tab.bounding_boxes(css("#food dd, #harvest")).any(box => box.overlaps(button))
+    expect not tab.overflows_horizontally(css("html"))
+  }
+}
+
+test "Sell stays where it is as the stores are emptied" {
+  set_time_limit(240s)
+  (width, height) = each((390, 800), (1024, 660))
+  tab = open_game()
+  tab.resize(width, height)
+  first = tab.bounding_box(css("#sell"))
+  for _ in 0..12 {
+    tab.press("r")
+    now = tab.bounding_box(css("#sell"))
+    expect (now.x - first.x).abs() < 2.0 and (now.y - first.y).abs() < 2.0
+  }
 }
