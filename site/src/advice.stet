@@ -33,6 +33,12 @@ pub fn advise(played: Game, outlooks: [Outlook]) -> Advice {
     }
   }
 
+  // Empty stores are blamed on a sale just when there's been one this year.
+  claim if played.outcome() is none and played.colony.food == 0 {
+    (result.text == "There's no food left. Ending this year loses the game, so undo the sale.")
+      == played.has_sold_this_year()
+  }
+
   // With food and time left, it points at a band that's about to be lost, and none is lost sooner.
   claim if played.outcome() is none and played.colony.food > 0 and not is_too_late {
     every at: Latitude {
@@ -55,7 +61,12 @@ pub fn advise(played: Game, outlooks: [Outlook]) -> Advice {
   }
 
   if played.colony.food == 0 {
-    text = "There's no food left. Ending this year loses the game, so go back a year or more."
+    text = if played.has_sold_this_year() {
+      "There's no food left. Ending this year loses the game, so undo the sale."
+    } else {
+      "There's no food left. Ending this year loses the game, so go back a year or more."
+    }
+
     return Advice { text, is_urgent: true }
   }
 

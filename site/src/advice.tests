@@ -306,3 +306,26 @@ test "the tip on growing doesn't ask for a thaw or a warming that standing order
     expect (reached >= 0) == (years == 4)
   }
 }
+
+const no_food = "There's no food left. Ending this year loses the game, so "
+
+test "the advice is to undo a sale that emptied the stores this year, whatever came after it" {
+  plan = each("r12", ".\nr11", "r1\nr10", "w8 r12 +1g4 +k4", quiet_until(40) + "\nr36")
+  expect advice_after(plan) == Advice { text: no_food + "undo the sale.", is_urgent: true }
+}
+
+test "empty stores aren't blamed on last year's sale, or on one that was refused" {
+  plan = each("w8 r10\n.", ".\nr10\n.", "w108\nr1")
+  expect advice_after(plan).text == no_food + "go back a year or more."
+}
+
+test "the advice never suggests selling rations" (
+  world: World,
+  order_count: u8,
+  detour: List<game.Order>,
+) {
+  played = game_after(world, order_count, detour)
+  told = advise(played, forecast.outlooks(played)).text.lower_ascii()
+  rest = told.replace("sell a greenhouse", "").replace("undo the sale", "")
+  expect not rest.contains("sell") and not rest.contains("sale")
+}

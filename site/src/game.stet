@@ -69,6 +69,8 @@ pub type Game {
   claim every method {
     if (old @estate.farms).all(count => count == 0) { @colony.food <= old @colony.food }
   }
+  // The stores never hold more than they did as the year began.
+  claim @colony.food <= (@past.last()?.food_left else first_food)
   // The logbook is only added to.
   claim every method { @past[..old @past.size] == old @past }
   // `full_harvests` is the length of the latest run of years that fed everyone.
@@ -109,6 +111,7 @@ spec fn differs_only_by_sale(was: Game, now: Game) -> Bool {
 pub fn Game.new(world: World) -> Game {
   claim result.estate.world == world and result.past.is_empty()
   claim result.colony.awake == 12 and result.colony.food == 120
+  claim not result.has_sold_this_year()
   claim result.estate.credits == 120 and result.estate.parked_mirrors == 0
   claim result.estate.farms.all(count => count == 0)
   claim result.estate.switches.all(it => not it.keep_dusted and not it.hold)
@@ -121,6 +124,11 @@ pub fn Game.year(self) -> Int { @past.size + 1 }
 
 // This year counts, until it's ended.
 pub fn Game.years_left(self) -> Size { last_year - @past.size }
+
+// Nothing but a sale leaves the stores lower than they began the year.
+pub fn Game.has_sold_this_year(self) -> Bool {
+  @colony.food < (@past.last()?.food_left else first_food)
+}
 
 // A win may be out of reach sooner than this tells.
 pub fn Game.is_too_late_to_win(self) -> Bool {
@@ -157,6 +165,14 @@ pub fn Game.apply(edit self, order: Order) -> Bool {
   claim if order == :sell_rations {
     result == (old @outcome() is none and old @colony.food > 0)
       and if result { differs_only_by_sale(old self, self) }
+  }
+
+  claim if result {
+    @has_sold_this_year() == match order {
+      :sell_rations => true
+      :end_year => false
+      else => old @has_sold_this_year()
+    }
   }
 
   // Rations can't be bought.

@@ -250,6 +250,8 @@ test "with no rations left, Sell is disabled and R leaves nothing to undo" {
   tab = open_game(plan: ".")
   for _ in 0..11 { tab.click(css("#sell")) }
   expect rations_and_credits(tab) == ("0", "252") and tab.is_disabled("Sell 0")
+  expect tab.texts(css("#advice"))
+    == ["There's no food left. Ending this year loses the game, so undo the sale."]
   tab.press("r")
   expect rations_and_credits(tab) == ("0", "252")
 
