@@ -3,7 +3,7 @@
 // "w6" wakes six sleepers, and "." does nothing. "+k4" switches on Keep dusted for band 4, and
 // "-h4" switches off Hold at 12°. "r3" makes three sales of rations.
 import json { Json }
-import test_tabs { BrowserTab }
+import test_tabs { BrowserTab, css }
 import ./estate { Item, Standing, Switches }
 import ./game { Game, Order }
 import ./worlds { Latitude, World }
@@ -75,6 +75,10 @@ pub fn open_game(world: World = :hibernia, plan: Str = "") -> BrowserTab {
   tab.store(:local, "cold-planet.briefed", "true")
   tab.reload()
   tab
+}
+
+pub fn rations_and_credits(tab: BrowserTab) -> (Text, Text) {
+  (tab.texts(css("#food dd"))[0], tab.texts(css("#credits dd"))[0])
 }
 
 pub fn first_years(world: World, years: Size) -> Text {

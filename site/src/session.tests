@@ -2,7 +2,7 @@
 // just what the player asked for.
 import json
 import test_tabs { BrowserTab, css, open_tab, wait }
-import ./helpers { SavedGame, first_years, open_game, orders_in }
+import ./helpers { SavedGame, first_years, open_game, orders_in, rations_and_credits }
 
 with test_tabs
 
@@ -186,4 +186,41 @@ test "two tabs that both end a year each pay for that year's dust, and see the o
     expect tab.is_checked("Keep dusted") and tab.is_checked("Hold at 12°")
     expect tab.texts(css("#credits dd"))[0] == "{120 - 30 - 6 + 48}"
   }
+}
+
+test "sales are saved, outlast a reload, and are wound back with their year" {
+  set_time_limit(120s)
+  tab = open_game()
+  tab.click("Sell 10")
+  for key in ["e", "r", "r", "e"] { tab.press(key) }
+  expect saved_orders(tab) == orders_in("r1\nr2")
+  tab.reload()
+  expect rations_and_credits(tab) == ("66", "198")
+  tab.click("Back a year")
+  expect rations_and_credits(tab) == ("98", "154")
+  tab.click("Undo")
+  expect rations_and_credits(tab) == ("66", "198") and tab.is_visible("Hibernia · Year 3 of 40")
+}
+
+// This is written out too.
+const save_with_sales =
+  `{"world":"hibernia","orders":[{"wake":96},"end_year","sell_rations","sell_rations"]}`
+
+test "a saved game with sales opens with what they brought, and with the advice to undo one" {
+  set_time_limit(120s)
+  tab = open_saved_text(save_with_sales)
+  expect rations_and_credits(tab) == ("0", "{120 + 2 * 108 + 12}")
+  expect tab.texts(css("#advice"))[0].ends_with("so undo the sale.")
+}
+
+test "two tabs can't both sell the last rations" {
+  set_time_limit(120s)
+  first = open_game(plan: "w100")
+  expect rations_and_credits(first) == ("8", "344")
+  second = open_tab("/")
+  second.set_frame_rate(2)
+  for tab in [first, second] { tab.press("r") }
+  wait(1s)
+  for tab in [first, second] { expect rations_and_credits(tab) == ("0", "352") }
+  expect saved_orders(first) == orders_in("w100") + [Order.sell_rations]
 }

@@ -1,5 +1,5 @@
 import test_tabs { BrowserTab, css }
-import ./helpers { first_years, nearly_won_until, open_game, orders_in, quiet_until }
+import ./helpers { first_years, nearly_won_until, open_game, orders_in, quiet_until, rations_and_credits }
 
 with test_tabs
 
@@ -186,10 +186,6 @@ test "the food is forecast with the harvests that standing orders will bring" {
   expect food_note(tab) == "Enough for 10+ years"
   tab.press("h")
   expect food_note(tab) == "Enough for 2 years"
-}
-
-fn rations_and_credits(tab: BrowserTab) -> (Text, Text) {
-  (tab.texts(css("#food dd"))[0], tab.texts(css("#credits dd"))[0])
 }
 
 test "a sale turns ten rations into credits at once, which the logbook doesn't count as earned" {
