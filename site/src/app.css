@@ -3,6 +3,7 @@
   grid-template:
     "top top" auto
     "planet band" minmax(0, 1fr)
+    "advice band" auto
     "vault vault" auto
     / minmax(0, 1fr) clamp(26rem, 35vw, 36rem);
   gap: 10px 18px;
@@ -17,7 +18,10 @@
 .top h1 { font-size: 1.45rem; font-weight: 500; line-height: 1.15 }
 .top hgroup p { margin: 0; color: var(--sun); font-size: 0.9rem }
 .tools { display: flex; margin-left: auto }
-.planet { grid-area: planet; display: grid; grid-template-rows: minmax(0, 1fr) auto }
+.dock { display: contents }
+
+/* The sky runs on through the gap, to the advice. */
+.planet { grid-area: planet; display: grid; margin-bottom: -10px }
 
 /* A notice has a row of its own, under the top bar's. */
 .alert { flex-basis: 100%; order: 2; padding-block: 6px }
@@ -26,16 +30,26 @@
 
 @media (width <= 1000px) {
   .game {
-    grid-template: "top" "planet" "band" "vault" / minmax(0, 1fr);
+    grid-template: "top" "planet" "advice" "band" "vault" / minmax(0, 1fr);
     height: auto;
     padding: 10px 10px 0;
   }
 
   .top { flex-wrap: wrap; gap: 6px 0 }
   .top h1 { font-size: clamp(1rem, 4.4vw, 1.45rem) }
-  .planet { grid-template-rows: clamp(400px, 68vw, 560px) auto }
+  .planet { grid-template-rows: clamp(400px, 68vw, 560px) }
 }
 
+/* On a phone the advice goes with the bottom bar, so that a warning shows whenever End year does. */
 @media (width <= 640px) {
-  .planet { grid-template-rows: auto auto }
+  .game { grid-template: "top" "planet" "band" "vault" / minmax(0, 1fr) }
+  .planet { grid-template-rows: auto }
+  .dock { grid-area: vault; display: block }
+}
+
+@media (width <= 640px) and (height >= 600px) {
+  .dock { position: sticky; bottom: 0; border-radius: 14px 14px 0 0; box-shadow: 0 -4px 10px var(--space) }
+
+  /* Whatever takes the focus is scrolled clear of the bar and the longest advice. */
+  .game > :global(section :is(button, input, [tabindex])) { scroll-margin-bottom: 25rem }
 }

@@ -42,10 +42,12 @@ view Page() {
     <TopBar/>
     <section class="planet" aria-label="The planet">
       <Globe/>
-      <Advisor/>
     </section>
     <BandPanel at={session.selected}/>
-    <Vault on.new_game={choose_world()}/>
+    <div class="dock">
+      <Advisor/>
+      <Vault on.new_game={choose_world()}/>
+    </div>
     <Dialogs/>
     <toasts.ToastList/>
     <tooltips.Tooltips/>

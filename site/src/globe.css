@@ -38,7 +38,7 @@ canvas {
 /* A phone hasn't the width for rows that are level with a whole globe, so they go under it. */
 @media (width <= 640px) {
   .stage { container-type: inline-size; padding-bottom: 10px }
-  .scene { --height: min(54cqw, 300px); width: 100%; height: auto }
+  .scene { --height: min(51cqw, 300px); width: 100%; height: auto }
   canvas { position: static; display: block; height: var(--height); margin-inline: auto }
   .beside { position: static; width: auto; height: 18rem }
 }

@@ -1,4 +1,4 @@
-// The goals along the top, and the line of advice under the globe.
+// The goals along the top, and the line of advice over the bottom bar.
 import icons { Icon }
 import ./advice
 import ./session

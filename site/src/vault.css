@@ -76,15 +76,18 @@ dd { font-size: 1.45rem; font-weight: 600 }
   .onward { height: 46px; padding-inline: 12px; font-size: 0.95rem }
 }
 
-/* A sale can shorten this note, which would move Sell from under the player's finger. */
-@media (width <= 640px) {
-  .waking p { min-height: 2lh; line-height: 1.2 }
-}
-
 /* The credits stay in view while the page is scrolled to the shop. */
 @media (width <= 1000px) and (height >= 600px) {
   .vault { position: sticky; bottom: 0; box-shadow: 0 -6px 18px var(--space) }
 
   /* Whatever takes the focus is scrolled clear of the bar. */
   :global(.game > section :is(button, input, [tabindex])) { scroll-margin-bottom: 12rem }
+}
+
+@media (width <= 640px) {
+  /* The advice sits on top of the bar. */
+  .vault { border-top: 0; border-radius: 0; box-shadow: none }
+
+  /* A sale can shorten this note, which would move Sell from under the player's finger. */
+  .waking p { min-height: 2lh; line-height: 1.2 }
 }

@@ -1,5 +1,7 @@
 import test_tabs { BrowserTab, css }
-import ./helpers { first_years, nearly_won_until, open_game, orders_in, quiet_until, rations_and_credits }
+import ./helpers {
+  first_years, nearly_won_until, open_game, orders_in, quiet_until, rations_and_credits,
+}
 
 with test_tabs
 
