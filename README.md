@@ -4,8 +4,8 @@ A game about thawing a frozen world on a small budget. You have twelve workers, 
 and forty years. Pick a band of latitude, pile dust, mirrors and greenhouses on it, and end the
 year. Once a band passes its tipping point it stays thawed by itself, and you can farm it, wake more
 people, and move your mirrors on before they flood it. Standing orders can take over the chores of
-replacing dust and moving mirrors. You win when everyone is awake and three harvests in a row have
-been enough for them all.
+replacing dust and moving mirrors, and selling rations trades food for time. You win when everyone
+is awake and three harvests in a row have been enough for them all.
 
 The chart forecasts ten years for the chosen band, warns of floods and refreezing, and dims what
 comes after the end of year 40. There are three worlds and no chance. Undo takes back an order or a
@@ -102,7 +102,8 @@ Where the brief was silent, these were decided:
 - The list shows farms out of plots, and never covers the globe. Its rows are level with the globe's
   stripes, except in a window of 640 pixels or less, where they go under the globe.
 - In such a window the advice sits on top of the bottom bar, so it shows whenever End year does. At
-  390 by 800 pixels, all of it and the whole globe can be seen without scrolling.
+  390 by 800 pixels, all of it and the whole globe can be seen without scrolling. Long advice, or a
+  bill for standing orders, can leave the list's last rows to be scrolled to.
 
 The advice gives the first of these that applies:
 
@@ -133,9 +134,14 @@ It never suggests selling rations. Nor does it ask for what a standing order wil
 - Awake and sleeping colonists always add up to the world's original number.
 - While a game is on, sleepers wake when asked if, and only if, there are that many and the stores
   hold a year's food for everyone who'd then be awake. Nobody wakes unasked. Waking never leaves
-  anyone hungry that year, and nobody goes back to sleep while there's a ration for them.
-- The stores start at 120 rations, and change only as a year ends: down by one for each worker fed,
-  and up by just what the farms grew under the rule above. A colony with no farms gains no food.
+  anyone hungry that year, though a sale after it can. Nobody goes back to sleep while there's a
+  ration for them.
+- The stores start at 120 rations, and change only by a sale that the player orders, or as a year
+  ends: down by one for each worker fed, and up by just what the farms grew under the rule above. A
+  colony with no farms gains no food.
+- A sale is allowed just when the game is on and there's a ration in store. It takes ten, or all
+  that are left, and adds just as many credits. It changes nothing on the planet, nobody's sleep and
+  no past year's record.
 - A game is won if, and only if, its last three years each had everyone awake and a harvest that was
   enough for them. Otherwise it ends just when everyone is asleep, or year 40 is over.
 
@@ -164,9 +170,9 @@ It never suggests selling rations. Nor does it ask for what a standing order wil
 
 **The budget and the saved game**
 
-- Credits start at 120, and change only by a purchase, by hand or by Keep dusted, a greenhouse's
-  sale or the wages above. They never go below zero, and no buying and selling within a year makes a
-  profit.
+- Credits start at 120, and change only by a purchase, by hand or by Keep dusted, the sale of a
+  greenhouse or of rations, or the wages above. They never go below zero, and no buying and selling
+  within a year makes a profit, counting a ration in store as a credit.
 - While a game is on, a purchase is allowed just when there's room and credit for it, and for a
   farm, thawed and dry ground. An order that's refused changes nothing.
 - No band has more farms than plots, and every mirror is aimed or parked.
@@ -196,7 +202,8 @@ It never suggests selling rations. Nor does it ask for what a standing order wil
 **The advice, while a game is on**
 
 - If ending the year would send anyone back to sleep, the advice begins by saying so, or else says
-  that too few years are left to win. It says that no food is left just when everyone would go.
+  that too few years are left to win. It says that no food is left just when everyone would go, and
+  then says to undo the sale just when there's been one this year.
 - Given any food, it says that too few years are left just when the rule above holds, and then no
   orders can win the game.
 - Given food, time and the bands' forecasts, it points at the farmable band that will be lost
@@ -215,8 +222,9 @@ functions return where claims call them. Each only repeats work that the game or
 ## What's only tested
 
 Each world's sunlight, plots and colonists, the prices, the records of wins, the goals, the news,
-the advice's other words and tips, including that they respect the standing orders, the chart's
-scale, when its dust line is left out, and all that the page shows.
+that the logbook's "Earned" is wages alone, the advice's other words and tips, including that they
+respect the standing orders and never suggest selling rations, the chart's scale, when its dust line
+is left out, and all that the page shows, including its layout on a phone.
 
 That the standing orders' work could be done by hand is tested too. Games with random switches are
 played to their end beside a player who does the chores by allowed orders, and compared each year.
