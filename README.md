@@ -165,8 +165,8 @@ It never suggests selling rations. Nor does it ask for what a standing order wil
 - Keep dusted and Hold at 12° do just what the rules above say, in the order that they give.
 - They change nothing but dust, the credits that pay for it at 6 a load, and where the mirrors are.
   With no switch on they change nothing at all.
-- The bill has what they'll spend and what all the dust that they want would cost, and those differ
-  just when there are too few credits.
+- The cost shown by End year is what they'll spend. It's less than the price of all the dust that
+  they want just when there are too few credits.
 
 **The budget and the saved game**
 
@@ -182,38 +182,45 @@ It never suggests selling rations. Nor does it ask for what a standing order wil
 
 **The forecasts**
 
-- A band is found to hold unaided if, and only if, it would stay thawed for a century with no aid
-  anywhere. Such a band stays thawed for the rest of the game, whatever the player orders.
-- From the tipping point or above, a band is thawed after a century with no aid, and from anywhere
-  below it, it isn't. A band that holds unaided always has a tipping point, and has reached it.
+Here and under the advice, a band is "farmable" if it's now at 0° or above and below 22°, even if it
+has no plots.
+
+- A band is found to hold unaided if, and only if, it would stay at 0° or above for a century with no
+  aid anywhere. Such a band never freezes again, whatever the player orders, but it can still flood.
+- From the tipping point or above, a band ends a century with no aid at 0° or above, and from any
+  lower it doesn't. A band that holds unaided always has a tipping point, and has reached it.
 - A player who only ends years gets just the planet, credits and colony that "As it stands" is drawn
   from, for as long as the game goes on. "Dust kept up" is the same forecast with that switch on.
 - The chart's lines, warnings and tipping point are the chosen band's own. A warning gives the first
-  year of the flood or the frost. A band that can be farmed gets one if, and only if, it would be
-  lost as things stand, within ten years and by the end of year 40. No band's forecast has a thaw,
-  flood, frost or draining after that.
-- Given a farmable band's forecast, the list of bands warns of whichever danger comes first.
+  year of the flood or the frost. A farmable band gets one if, and only if, it would flood or freeze
+  as things stand, within ten years and by the end of year 40. No band's forecast has a thaw, flood,
+  frost or draining after that.
+- For a farmable band, the list of bands warns of whichever danger comes first.
 - The next harvest that's forecast is what the farms will grow if the year is ended now.
 - Until year 40 is over, the food is found to be short this year just when the workers outnumber the
   rations, or none is awake, and it's never said to run out after that year.
-- Until then too, if the player only ends years, the food lasts for as long as the rations or the
-  note by Wake say. Where they give an exact number of years, it's short in the next.
+- Until then too, if the player only ends years, the food lasts for as long as the note by the
+  rations says. Where that's an exact number of years, it's short in the next. The note by Wake uses
+  the same forecast, but it's only tested that it counts the sleepers who'd be woken.
 
 **The advice, while a game is on**
 
 - If ending the year would send anyone back to sleep, the advice begins by saying so, or else says
   that too few years are left to win. It says that no food is left just when everyone would go, and
   then says to undo the sale just when there's been one this year.
-- Given any food, it says that too few years are left just when the rule above holds, and then no
-  orders can win the game.
-- Given food, time and the bands' forecasts, it points at the farmable band that will be lost
-  soonest, if that's within three years.
+- While there's any food, it says that too few years are left just when three full harvests in a row
+  no longer fit, and then no orders can win the game.
+- While there's food and time to win, if any farmable band will flood or freeze within three years,
+  the advice is a warning about the one that will do so soonest. What the warning says, and whether
+  its remedy is right, are only tested. It can wrongly say that nothing nearby can cool a band (see
+  REVIEWS.md).
 
 ### Where the proofs stop
 
 They run from a list of orders to the figures that are worked out for the page. None covers the
 views, session.stet, the canvases or the browser's storage. So it's only tested that a click gives
-the right order, that a view asks about the right band, and that the answer is drawn.
+the right order, that the browser keeps it, that each view and the advice use the right band's
+forecast, and that each figure is put into the right words and drawn.
 
 They're about calls that return, and only the climate is proved never to panic. Elsewhere, an index
 or a sum that isn't proved safe is checked as the page runs. `stet prove` assumes that six
