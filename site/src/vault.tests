@@ -293,3 +293,19 @@ test "Sell stays where it is as the stores are emptied" {
     expect (now.x - first.x).abs() < 2.0 and (now.y - first.y).abs() < 2.0
   }
 }
+
+test "a sale can't take the rations of those who've just been woken" {
+  set_time_limit(120s)
+  tab = open_game()
+  tab.type("Sleepers to wake", "108")
+  tab.click("Wake 108")
+  tab.press("r")
+  expect rations_and_credits(tab) == ("120", "120") and tab.is_disabled("Sell 10")
+  tab.click("End year")
+  expect census(tab) == "120 awake + 180 asleep = 300" and rations_and_credits(tab) == ("0", "360")
+
+  // The first Undo takes back the year's end, and the second the waking.
+  for _ in 0..2 { tab.click("Undo") }
+  tab.click("Sell 10")
+  expect census(tab) == "12 awake + 288 asleep = 300" and rations_and_credits(tab) == ("110", "130")
+}
