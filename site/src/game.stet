@@ -71,6 +71,15 @@ pub type Game {
   }
   // The stores never hold more than they did as the year began.
   claim @colony.food <= (@past.last()?.food_left else first_food)
+  // Whatever else is ordered in a year in which sleepers are woken, everyone awake is fed in it.
+  claim every method {
+    if @past.size > old @past.size and old @has_woken_this_year() {
+      @colony.awake == old @colony.awake and @past[old @past.size].unfed == 0
+    }
+  }
+  claim if @has_woken_this_year() { @colony.food >= @colony.awake }
+  // There are never fewer awake than the year began with.
+  claim @colony.awake >= (@past.last()?.workers else colony.first_crew)
   // The logbook is only added to.
   claim every method { @past[..old @past.size] == old @past }
   // `full_harvests` is the length of the latest run of years that fed everyone.
@@ -111,7 +120,7 @@ spec fn differs_only_by_sale(was: Game, now: Game) -> Bool {
 pub fn Game.new(world: World) -> Game {
   claim result.estate.world == world and result.past.is_empty()
   claim result.colony.awake == 12 and result.colony.food == 120
-  claim not result.has_sold_this_year()
+  claim not result.has_sold_this_year() and not result.has_woken_this_year()
   claim result.estate.credits == 120 and result.estate.parked_mirrors == 0
   claim result.estate.farms.all(count => count == 0)
   claim result.estate.switches.all(it => not it.keep_dusted and not it.hold)
@@ -128,6 +137,11 @@ pub fn Game.years_left(self) -> Size { last_year - @past.size }
 // Nothing but a sale leaves the stores lower than they began the year.
 pub fn Game.has_sold_this_year(self) -> Bool {
   @colony.food < (@past.last()?.food_left else first_food)
+}
+
+// Nothing but a waking leaves more awake than began the year.
+pub fn Game.has_woken_this_year(self) -> Bool {
+  @colony.awake > (@past.last()?.workers else colony.first_crew)
 }
 
 // A win may be out of reach sooner than this tells.
@@ -172,6 +186,14 @@ pub fn Game.apply(edit self, order: Order) -> Bool {
       :sell_rations => true
       :end_year => false
       else => old @has_sold_this_year()
+    }
+  }
+
+  claim if result {
+    @has_woken_this_year() == match order {
+      :wake(_) => true
+      :end_year => false
+      else => old @has_woken_this_year()
     }
   }
 
