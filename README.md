@@ -36,6 +36,8 @@ year. The ice goes evenly between −10° and 0°.
 - A farm grows 4 rations at 0°, rising to 10 at 12°, by the temperature at the end of the year. Below
   0° it grows nothing. From 22° it grows nothing, and the band loses a farm each year.
 - A worker eats one ration as the year begins, and earns 2 credits.
+- Sleepers wake only when stored food covers their first year. Whatever else is ordered in a year in
+  which any are woken, everyone awake is fed that year.
 - Rations can be sold for a credit each, and can't be bought.
 
 **The three worlds' numbers and the prices are fixed.** A saved game is a list of orders that's
@@ -53,8 +55,9 @@ A sale is an order, and is saved, undone and wound back like any other. Standing
 one. The forecasts, the advice and the cost of standing orders follow it at once. The logbook's
 "Earned" is wages alone.
 
-Running short is the player's gamble, so nothing asks them to confirm. No rations are held back from
-a sale, even those that let sleepers wake earlier in the year.
+In a year in which anyone has been woken, a sale is allowed only if it leaves a ration for everyone
+awake. Otherwise the button is disabled, and R does nothing. In other years, running short is the
+player's gamble, so nothing asks them to confirm.
 
 ### Standing orders
 
@@ -133,15 +136,15 @@ It never suggests selling rations. Nor does it ask for what a standing order wil
 
 - Awake and sleeping colonists always add up to the world's original number.
 - While a game is on, sleepers wake when asked if, and only if, there are that many and the stores
-  hold a year's food for everyone who'd then be awake. Nobody wakes unasked. Waking never leaves
-  anyone hungry that year, though a sale after it can. Nobody goes back to sleep while there's a
-  ration for them.
+  hold a year's food for everyone who'd then be awake. Nobody wakes unasked. Whatever else is
+  ordered in a year in which anyone is woken, everyone awake is fed that year. Nobody goes back to
+  sleep while there's a ration for them.
 - The stores start at 120 rations, and change only by a sale that the player orders, or as a year
   ends: down by one for each worker fed, and up by just what the farms grew under the rule above. A
   colony with no farms gains no food.
-- A sale is allowed just when the game is on and there's a ration in store. It takes ten, or all
-  that are left, and adds just as many credits. It changes nothing on the planet, nobody's sleep and
-  no past year's record.
+- A sale is allowed just when the game is on, there's a ration in store and, if anyone has been woken
+  this year, it leaves one for everyone awake. It takes ten, or all that are left, and adds just as
+  many credits. It changes nothing on the planet, nobody's sleep and no past year's record.
 - A game is won if, and only if, its last three years each had everyone awake and a harvest that was
   enough for them. Otherwise it ends just when everyone is asleep, or year 40 is over.
 

@@ -310,7 +310,7 @@ test "the tip on growing doesn't ask for a thaw or a warming that standing order
 const no_food = "There's no food left. Ending this year loses the game, so "
 
 test "the advice is to undo a sale that emptied the stores this year, whatever came after it" {
-  plan = each("r12", ".\nr11", "r1\nr10", "w8 r12 +1g4 +k4", quiet_until(40) + "\nr36")
+  plan = each("r12", ".\nr11", "r1\nr10", "w8\nr10 +1g4 +k4", quiet_until(40) + "\nr36")
   expect advice_after(plan) == Advice { text: no_food + "undo the sale.", is_urgent: true }
 }
 

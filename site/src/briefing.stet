@@ -34,7 +34,7 @@ pub view Briefing(on.close) {
         "You win when all {session.current.colony.original} are awake, and {game.harvests_to_win} harvests in a row have been enough for them."
       </Step>
       <Step icon={icons.coins} title="Trade food for time.">
-        "The button beside the rations sells {colony.rations_a_sale} of them, or all that are left, at a fixed price of {game.ration_price} credit each. Rations can't be bought, so running short is your gamble."
+        "The button beside the rations sells {colony.rations_a_sale} of them, or all that are left, at a fixed price of {game.ration_price} credit each. In a year in which you wake anyone, a sale has to leave a ration for everyone awake. Rations can't be bought, so in other years running short is your gamble."
       </Step>
       <Step icon={icons.repeat} title="Leave the chores to standing orders.">
         "Each band has two switches, which act as you end the year, before wages and on the warmest band first. "

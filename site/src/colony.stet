@@ -64,7 +64,7 @@ pub fn Colony.store(edit self, harvest: Size) {
   @food += harvest
 }
 
-// How many rations the next sale would take. None are held back for the workers.
+// How many rations the next sale would take. It's for the game to say whether there may be one.
 pub fn Colony.sellable(self) -> Size {
   claim result == min(@food, 10)
 
@@ -81,9 +81,8 @@ pub fn Colony.sell(edit self) -> Size {
   sold
 }
 
-// Waking people never leaves them, or anyone who was awake before, hungry in the coming year,
-// though a sale after it can. That holds for a second waking in the same year too, since this is
-// about any colony.
+// Waking people never leaves them, or anyone who was awake before, hungry in the coming year. That
+// holds for a second waking in the same year too, since this is about any colony.
 pub proof fn waking_leaves_nobody_hungry(colony: Colony, count: Int) {
   claim unfed_after_waking(colony, count) is none | some(0)
 }

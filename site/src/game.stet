@@ -144,6 +144,15 @@ pub fn Game.has_woken_this_year(self) -> Bool {
   @colony.awake > (@past.last()?.workers else colony.first_crew)
 }
 
+// Whether the next sale would take rations that were counted on to wake someone this year.
+pub fn Game.would_sale_starve_the_woken(self) -> Bool {
+  @has_woken_this_year() and @colony.food - @colony.sellable() < @colony.awake
+}
+
+pub fn Game.can_sell(self) -> Bool {
+  @outcome() is none and @colony.food > 0 and not @would_sale_starve_the_woken()
+}
+
 // A win may be out of reach sooner than this tells.
 pub fn Game.is_too_late_to_win(self) -> Bool {
   claim if result { @outcome() != some(:won) }
@@ -175,9 +184,11 @@ pub fn Game.apply(edit self, order: Order) -> Bool {
     result == (1 <= count <= old @colony.asleep and old @colony.awake + count <= old @colony.food)
   }
 
-  // While a game is on, any rations can be sold, however few that leaves.
+  // While a game is on, any rations can be sold, however few that leaves, except that in a year of
+  // waking there has to be one left for everyone awake.
+  spec leaves_enough = not old @has_woken_this_year() or old @colony.food - 10 >= old @colony.awake
   claim if order == :sell_rations {
-    result == (old @outcome() is none and old @colony.food > 0)
+    result == (old @outcome() is none and old @colony.food > 0 and leaves_enough)
       and if result { differs_only_by_sale(old self, self) }
   }
 
@@ -312,9 +323,8 @@ spec fn cash_value(played: Game) -> Int {
   played.estate.credits + estate.greenhouse_refund * greenhouses + played.colony.food
 }
 
-// Returns false if there are none.
 fn Game.sell_rations(edit self) -> Bool {
-  if @colony.food == 0 { return false }
+  if not @can_sell() { return false }
   sold = @colony.sell()
   @estate.earn(ration_price * sold)
   true

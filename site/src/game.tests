@@ -120,12 +120,30 @@ test "the last sale takes what's left, and the next is refused" {
   expect (game.colony.food, game.estate.credits) == (0, 252)
 }
 
-test "rations that were sold wake nobody, and those that woke someone can still be sold" {
+test "rations that were sold wake nobody, and those that woke someone can't be sold" {
   var game = game_during("r1")
   expect not game.apply(:wake(99)) and game.apply(:wake(98))
-  expect game.apply(:sell_rations) and game.colony.awake == 110
+  expect not game.apply(:sell_rations) and game.colony.awake == 110
   expect after_years(game, 1).past.map(year => (year.workers, year.unfed, year.wages))
-    == [(100, 10, 0)]
+    == [(110, 0, 220)]
+}
+
+test "in a year of waking, sales stop at the last that leaves a ration for everyone awake" {
+  (woken, sales) = each((108, 0), (99, 0), (98, 1), (3, 10))
+  var game = game_during("w{woken}")
+  for _ in 0..sales { expect game.apply(:sell_rations) }
+  expect not game.apply(:sell_rations)
+  expect (game.colony.food, game.estate.credits) == (120 - 10 * sales, 120 + 10 * sales)
+}
+
+test "the year after a waking, running short is the player's gamble again" {
+  var game = game_during("w3 r10\n.")
+  expect (game.colony.awake, game.colony.food, game.estate.credits) == (15, 5, 250)
+  expect game.apply(:sell_rations) and game.colony.food == 0
+}
+
+test "a waking that's refused holds back no rations" {
+  expect game_during("w109 r12").colony.food == 0
 }
 
 test "standing orders that are short of credits sell no rations" {

@@ -69,7 +69,7 @@ view Stores() {
       <button
         id="sell"
         class="small"
-        disabled={session.is_over or @colony.sellable() == 0}
+        disabled={not session.current.can_sell()}
         on.click={session.give(:sell_rations)}
       >
         "Sell {@colony.sellable()}"
