@@ -56,8 +56,8 @@ one. The forecasts, the advice and the cost of standing orders follow it at once
 "Earned" is wages alone.
 
 In a year in which anyone has been woken, a sale is allowed only if it leaves a ration for everyone
-awake. Otherwise the button is disabled, and R does nothing. In other years, running short is the
-player's gamble, so nothing asks them to confirm.
+awake. Otherwise the button is disabled, R does nothing, and a note over the button says why. In
+other years, running short is the player's gamble, so nothing asks them to confirm.
 
 ### Standing orders
 

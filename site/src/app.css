@@ -6,7 +6,7 @@
     "advice band" auto
     "vault vault" auto
     / minmax(0, 1fr) clamp(26rem, 35vw, 36rem);
-  gap: 10px 18px;
+  gap: 0.625rem 18px;
   height: 100dvh;
   min-height: 650px;
   max-width: 1900px;
@@ -21,7 +21,7 @@
 .dock { display: contents }
 
 /* The sky runs on through the gap, to the advice. */
-.planet { grid-area: planet; display: grid; margin-bottom: -10px }
+.planet { grid-area: planet; display: grid; margin-bottom: -0.625rem }
 
 /* A notice has a row of its own, under the top bar's. */
 .alert { flex-basis: 100%; order: 2; padding-block: 6px }

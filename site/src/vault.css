@@ -5,7 +5,7 @@
   grid-template-columns: auto auto minmax(0, 1fr) auto;
   align-items: center;
   gap: 12px clamp(16px, 2.6vw, 48px);
-  padding: 10px 14px;
+  padding: 0.625rem 14px;
   border: 1px solid var(--line);
   border-radius: 14px;
   background: var(--panel);
@@ -39,10 +39,13 @@ dd { font-size: 1.45rem; font-weight: 600 }
 #wake, #sell { border: 1px solid #3a4a70; background: #18233b; white-space: nowrap }
 .onward { height: 52px; padding-inline: 22px; font-size: 1.05rem; font-weight: 600 }
 
-/* The bill sits on the bar's edge, over End year, so that nothing moves as it comes and goes. */
-#bill {
+/* These sit on the bar's edge, over End year and Sell, so that nothing moves as they come and go. */
+#bill { right: 14px }
+#sale-note { grid-column: 2 / -1 }
+
+#bill, #sale-note {
   position: absolute;
-  inset: -10px 14px auto auto;
+  top: -0.625rem;
   padding-inline: 8px;
   border: 1px solid var(--line);
   border-radius: 6px;
@@ -72,7 +75,10 @@ dd { font-size: 1.45rem; font-weight: 600 }
   dd { font-size: 1.15rem }
   .note { font-size: 0.72rem }
   .waking { grid-template-columns: 1fr 84px; gap: 2px 8px }
-  #bill { position: static; grid-area: 3 / 1 / auto / -1; padding: 0; border: 0; text-align: right }
+  #bill, #sale-note { position: static; grid-column: 1 / -1; padding: 0; border: 0 }
+  #bill { text-align: right }
+  #sale-note { text-align: center }
+  .waking, .onward { order: 1 }
   .onward { height: 46px; padding-inline: 12px; font-size: 0.95rem }
 }
 

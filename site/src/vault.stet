@@ -10,6 +10,11 @@ live colony = session.current.colony
 pub view Vault(on.new_game) {
   <footer class="vault">
     <Census/>
+    if session.current.would_sale_starve_the_woken() {
+      <p id="sale-note" class="note">
+        "You woke sleepers this year, so a sale must leave {@colony.awake} rations."
+      </p>
+    }
     <Stores/>
     // A number that was chosen for one year isn't carried into the next, or into a second waking.
     <Waking key="{session.current.year()} {@colony.awake} {@colony.original}"/>

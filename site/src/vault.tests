@@ -309,3 +309,54 @@ test "a sale can't take the rations of those who've just been woken" {
   tab.click("Sell 10")
   expect census(tab) == "12 awake + 288 asleep = 300" and rations_and_credits(tab) == ("110", "130")
 }
+
+test "Sell is disabled, and the page says why, just while a sale would starve the woken" {
+  set_time_limit(240s)
+  (woken, sales) = each((108, 0), (99, 0), (98, 1), (3, 10))
+  tab = open_game()
+  tab.type("Sleepers to wake", "{woken}")
+  tab.click("Wake {woken}")
+  for _ in 0..sales {
+    expect tab.count(css("#sale-note")) == 0
+    tab.click("Sell 10")
+  }
+
+  expect tab.is_disabled("Sell 10")
+  expect tab.texts(css("#sale-note"))
+    == ["You woke sleepers this year, so a sale must leave {12 + woken} rations."]
+  tab.click("End year")
+  expect tab.count(css("#sale-note")) == 0
+  if woken == 3 {
+    expect census(tab) == "15 awake + 285 asleep = 300" and rations_and_credits(tab) == ("5", "250")
+    tab.click("Sell 5")
+    expect rations_and_credits(tab) == ("0", "255")
+  }
+}
+
+test "the reason for no sale is over Sell at any width, and neither moves nor covers anything" {
+  set_time_limit(240s)
+  (width, height) = each((390, 800), (900, 700), (1001, 660), (1920, 1080))
+  tab = open_game()
+  tab.resize(width, height)
+  tab.press("k")
+  tab.type("Sleepers to wake", "98")
+  tab.click("Wake 98")
+  before = tab.bounding_box(css("#sell"))
+  tab.press("r")
+  (note, button) = (tab.bounding_box(css("#sale-note")), tab.bounding_box(css("#sell")))
+  expect (button.x - before.x).abs() < 2.0 and (button.y - before.y).abs() < 2.0
+  expect 0.0 <= button.y - note.y - note.height < 30.0 and note.x < button.x < note.x + note.width
+  for other in ["#census", ".stores", ".waking", "#bill", ".advisor"] {
+    expect not note.overlaps(tab.bounding_box(css(other)))
+  }
+}
+
+test "Help gives the rule on selling in a year of waking" {
+  set_time_limit(120s)
+  tab = open_game()
+  tab.click("Help")
+  expect tab.has_text(
+    css(".briefing"),
+    "In a year in which you wake anyone, a sale has to leave a ration for everyone awake.",
+  )
+}
