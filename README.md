@@ -59,6 +59,9 @@ In a year in which anyone has been woken, a sale is allowed only if it leaves a 
 awake. Otherwise the button is disabled, R does nothing, and a note over the button says why. In
 other years, running short is the player's gamble, so nothing asks them to confirm.
 
+An old save with a sale that breaks this rule opens without it, and without any later order that's
+then not allowed. Each of those may still use up an Undo.
+
 ### Standing orders
 
 Each band has two switches, which start off. Switching one is a free order that moves nothing, and

@@ -224,3 +224,30 @@ test "two tabs can't both sell the last rations" {
   for tab in [first, second] { expect rations_and_credits(tab) == ("0", "352") }
   expect saved_orders(first) == orders_in("w100") + [Order.sell_rations]
 }
+
+// This is written out too. The sale was allowed then, and sent ten back to sleep.
+const save_with_starving_sale =
+  `{"world":"hibernia","orders":[{"wake":108},"sell_rations","end_year"]}`
+
+test "a saved game with a sale that starved the woken opens without it" {
+  set_time_limit(120s)
+  tab = open_saved_text(save_with_starving_sale)
+  expect tab.texts(css("#year, #census"))
+    == ["Hibernia · Year 2 of 40", "120 awake + 180 asleep = 300"]
+  expect rations_and_credits(tab) == ("0", "360") and not tab.is_visible(notice)
+  for _ in 0..3 { tab.click("Undo") }
+  expect tab.texts(css("#census")) == ["12 awake + 288 asleep = 300"] and tab.is_disabled("Undo")
+}
+
+// The sale paid for the only farm, with which the game went on to year 17.
+fn open_save_that_now_ends_sooner() -> BrowserTab {
+  open_game(plan: first_years(:hibernia, 5) + "\n-2m4 +5d0 +5d8 +1d1 w3 r1 +1f4" + "\n.".repeat(10))
+}
+
+test "such a save also opens without the later orders that are then not allowed" {
+  set_time_limit(120s)
+  tab = open_save_that_now_ends_sooner()
+  tab.click("Look at the planet")
+  expect tab.texts(css("#year, #farm .count")) == ["Hibernia · After 8 years", "0/4"]
+  expect not tab.is_visible(notice)
+}
