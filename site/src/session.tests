@@ -251,3 +251,14 @@ test "such a save also opens without the later orders that are then not allowed"
   expect tab.texts(css("#year, #farm .count")) == ["Hibernia · After 8 years", "0/4"]
   expect not tab.is_visible(notice)
 }
+
+test "going back in such a save counts only the years that are still played" {
+  set_time_limit(120s)
+  tab = open_save_that_now_ends_sooner()
+  tab.click("Go back 5 years")
+  expect tab.texts(css("#year")) == ["Hibernia · Year 4 of 40"]
+  tab.click("Undo")
+  tab.click("Look at the planet")
+  tab.click("Back a year")
+  expect tab.texts(css("#year")) == ["Hibernia · Year 8 of 40"]
+}
