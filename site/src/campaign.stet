@@ -106,6 +106,8 @@ pub fn Campaign.undo(edit self) {
 
 // Goes back to the start of the year that's `years` before this one, or of the first.
 pub fn Campaign.rewind(edit self, years: Size) {
+  claim game.spec_replay(@world, @orders).past.size
+    == max(game.spec_replay(@world, old @orders).past.size - years, 0)
   claim @orders.count(order => order == :end_year)
     == max((old @orders).count(order => order == :end_year) - years, 0)
   claim @orders.last() is none | some(:end_year)
