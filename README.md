@@ -60,7 +60,8 @@ awake. Otherwise the button is disabled, R does nothing, and a note over the but
 other years, running short is the player's gamble, so nothing asks them to confirm.
 
 An old save with a sale that breaks this rule opens without it, and without any later order that's
-then not allowed. Each of those may still use up an Undo.
+then not allowed. Each of those may still use up an Undo, but going back counts only the years that
+are still played.
 
 ### Standing orders
 
@@ -183,7 +184,8 @@ It never suggests selling rations. Nor does it ask for what a standing order wil
   farm, thawed and dry ground. An order that's refused changes nothing.
 - No band has more farms than plots, and every mirror is aimed or parked.
 - A game is its saved orders, taken in turn, and nothing else. Giving an order saves that one alone,
-  and only if it's allowed. Going back drops orders to the start of a year.
+  and only if it's allowed. Going back drops orders to the start of the year that many years before, or
+  of the first.
 - Undo puts the game back just as it was before the latest order or going back, and can be repeated.
 
 **The forecasts**

@@ -106,16 +106,22 @@ pub fn Campaign.undo(edit self) {
 
 // Goes back to the start of the year that's `years` before this one, or of the first.
 pub fn Campaign.rewind(edit self, years: Size) {
-  claim game.spec_replay(@world, @orders).past.size
-    == max(game.spec_replay(@world, old @orders).past.size - years, 0)
-  claim @orders.count(order => order == :end_year)
-    == max((old @orders).count(order => order == :end_year) - years, 0)
+  spec years_over = max(game.spec_replay(old @world, old @orders).past.size - years, 0)
+  claim game.spec_replay(@world, @orders).past.size == years_over
+  claim @orders.count(order => order == :end_year) == years_over
   claim @orders.last() is none | some(:end_year)
 
-  years_kept = max(@orders.count(order => order == :end_year) - years, 0)
-  var kept = 0, years_seen = 0
-  while years_seen < years_kept {
-    if @orders[kept] == :end_year { years_seen += 1 }
+  // An old save may go on ending years after its game is over, and those don't count.
+  years_kept = max(@game().past.size - years, 0)
+  var played = Game(@world), kept = 0
+  while played.past.size < years_kept {
+    invariant identical(played, game.spec_replay(@world, @orders[..kept]))
+    invariant played.past.size <= years_kept
+    invariant @orders[..kept].count(order => order == :end_year) == played.past.size
+      or (played.outcome() is not none and played.past.size < years_kept)
+    invariant kept == 0 or played.past.size < years_kept or @orders[kept - 1] == :end_year
+
+    _ = played.apply(@orders[kept])
     kept += 1
   }
 
