@@ -248,6 +248,27 @@ test "a flood isn't blamed on mirrors that a held neighbor is about to lose" {
     == "The Equator will flood this year. Nothing nearby can cool it in time, so farm elsewhere."
 }
 
+const strip_neighbors =
+  "Switch off its neighbors' standing orders and take away their aid, or farm elsewhere."
+
+test "the advice doesn't give up on farms that a neighbor's standing order is flooding" {
+  (years, detour) =
+    each((13, "\n.\n.\n+3d3\n.\n.\n+k3"), (9, "\n.\n.\n+5d3\n+h3 -1g4"), (14, "\n+h3\n-6m1\n.\n."))
+  plan = first_years(:ember, years) + detour
+  expect advice_after(plan, world: :ember).text
+    == "The Equator will flood in 3 years. {strip_neighbors}"
+
+  var played = game_during(plan + " -k3 -h3 -6m3 -4g3 -k5 -h5 -6m5 -4g5", world: :ember)
+  status = words.status(
+    played.estate.band(:equator).temperature,
+    forecast.outlooks(played)[4],
+    forecast.holds_unaided(played.estate.bands)[4],
+  )
+  expect status.text == "Holds unaided"
+  for _ in 0..10 { _ = played.apply(:end_year) }
+  expect played.estate.count(:farm, :equator) == 7
+}
+
 test "a held band that will freeze isn't told to aim the mirrors that it'll get anyway" {
   // The South Barrens have lost their aid, and their six mirrors are parked or on other bands.
   stripped = first_years(:hibernia, 18) + "\n-6m7 -4g7 -6m1"
