@@ -1,4 +1,4 @@
-import ./estate { Item, Switches }
+import ./estate { Item, Standing, Switches }
 import ./helpers {
   first_years, game_after, game_during, nearly_won_until, orders_in, quiet_until, switching,
 }
@@ -68,6 +68,9 @@ fn floods_to_come(played: Game, at: Latitude) -> Int {
   floods
 }
 
+const strip_neighbors =
+  "Switch off its neighbors' standing orders and take away their aid, or farm elsewhere."
+
 // Does what the advice says about a flood, and returns false if there's nothing to do.
 fn follow_flood_advice(edit played: Game) -> Bool {
   told = advise(played, forecast.outlooks(played))
@@ -81,18 +84,35 @@ fn follow_flood_advice(edit played: Game) -> Bool {
     }
   }
 
+  for (remedy, is_switching_off) in [("The aid on its neighbors", false), (strip_neighbors, true)] {
+    stripped = after_stripping_neighbors(played, at, is_switching_off)
+    helps = floods_to_come(stripped, at) < floods_to_come(played, at)
+    expect told.text.contains(remedy) == helps
+    if helps {
+      played = stripped
+      return true
+    }
+  }
+
+  expect told.text.ends_with("Nothing nearby can cool it in time, so farm elsewhere.")
+  false
+}
+
+// The player takes all that they can off a band's neighbors, but for mirrors that are still held.
+fn after_stripping_neighbors(played: Game, at: Latitude, is_switching_off: Bool) -> Game {
   var stripped = copy played
   for beside in Latitude.all.filter(it => (Int(it) - Int(at)).abs() == 1) {
+    if is_switching_off {
+      for which in Standing.all { _ = stripped.apply(:switch(which, beside, false)) }
+    }
+
     for item in Item.all {
-      if item == :mirror and played.estate.is_on(:hold, beside) { continue }
+      if item == :mirror and stripped.estate.is_on(:hold, beside) { continue }
       while stripped.apply(:remove(item, beside)) {}
     }
   }
 
-  helps = floods_to_come(stripped, at) < floods_to_come(played, at)
-  expect told.text.contains("neighbors") == helps
-  if helps { played = stripped }
-  helps
+  stripped
 }
 
 // The player leaves a winning plan, piles aid on one band, and then does as the advice says.
@@ -247,9 +267,6 @@ test "a flood isn't blamed on mirrors that a held neighbor is about to lose" {
   expect advice_after(heated + "+h3 +h5 -4g3 -4g5").text
     == "The Equator will flood this year. Nothing nearby can cool it in time, so farm elsewhere."
 }
-
-const strip_neighbors =
-  "Switch off its neighbors' standing orders and take away their aid, or farm elsewhere."
 
 test "the advice doesn't give up on farms that a neighbor's standing order is flooding" {
   (years, detour) =
