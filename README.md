@@ -122,10 +122,19 @@ The advice gives the first of these that applies:
 4. A flood or a frost within three years, or farms that are under water.
 5. A tip on what to do next.
 
+It warns of a coming flood or frost only on a band that's thawed and dry now.
+
+To cool a band, it says to park one of its mirrors, or else to sell one of its greenhouses, or else
+to take the aid off its neighbors if that would spare it a flooded year. Last, it sees whether
+switching off both neighbors' standing orders, parking their mirrors and selling their greenhouses
+would, and if so says to. It looks ten years ahead, or to the end of year 40. That's its limit:
+"Nothing nearby can cool it in time" means that this wouldn't help, and it tries nothing else, such
+as a part of it, or a change to a band that's further off.
+
 It never suggests selling rations. Nor does it ask for what a standing order will do, or would undo:
 
-- It doesn't ask for a mirror to be parked on a held band, and leaves a held neighbor's mirrors out
-  when it looks for a way to cool one. It doesn't suggest switching off a neighbor's hold for that.
+- It doesn't ask for a mirror to be parked on a held band, or on a held neighbor unless it also says
+  to switch the hold off.
 - A held band that will freeze is told to get greenhouses, or more mirrors for the held bands to
   share.
 - Before the first thaw, tips go by where the standing orders will put the aid, and say to switch
@@ -220,8 +229,7 @@ has no plots.
   no longer fit, and then no orders can win the game.
 - While there's food and time to win, if any farmable band will flood or freeze within three years,
   the advice is a warning about the one that will do so soonest. What the warning says, and whether
-  its remedy is right, are only tested. It can wrongly say that nothing nearby can cool a band (see
-  REVIEWS.md).
+  its remedy is right, are only tested.
 
 ### Where the proofs stop
 

@@ -2,7 +2,7 @@
 import ./climate { Aid }
 import ./estate { Estate, Standing }
 import ./farming
-import ./forecast { Outlook }
+import ./forecast { Outlook, Prospect }
 import ./game { Game }
 import ./standing
 import ./words
@@ -146,12 +146,16 @@ fn way_to_cool(played: Game, at: Latitude) -> Str {
   estate = played.estate
   if estate.count(:mirror, at) > 0 and not estate.is_on(:hold, at) { return "Park a mirror." }
   if estate.count(:greenhouse, at) > 0 { return "Sell a greenhouse." }
-  if not forecast.is_flooded_by_neighbors_aid(played, at) {
-    "Nothing nearby can cool it in time, so farm elsewhere."
-  } else if at.neighbors().any(it => estate.is_on(:hold, it) and estate.count(:mirror, it) > 0) {
-    "The aid on its neighbors is warming it, so take away all but the held mirrors, or farm elsewhere."
+  if forecast.spares_a_flood(played, forecast.without_neighbors_aid(Prospect(played), at), at) {
+    if at.neighbors().any(it => estate.is_on(:hold, it) and estate.count(:mirror, it) > 0) {
+      "The aid on its neighbors is warming it, so take away all but the held mirrors, or farm elsewhere."
+    } else {
+      "The aid on its neighbors is warming it, so take that away or farm elsewhere."
+    }
+  } else if forecast.spares_a_flood(played, forecast.with_bare_neighbors(played, at), at) {
+    "Switch off its neighbors' standing orders and take away their aid, or farm elsewhere."
   } else {
-    "The aid on its neighbors is warming it, so take that away or farm elsewhere."
+    "Nothing nearby can cool it in time, so farm elsewhere."
   }
 }
 

@@ -1,7 +1,7 @@
 // Looks ahead by running the game's own rules, so a forecast is exact until the player acts.
 import ./climate { Band, Temperature, thaw_point }
 import ./colony { Colony }
-import ./estate { Estate }
+import ./estate { Estate, Standing }
 import ./farming { flood_point }
 import ./game { Game, Order }
 import ./standing
@@ -205,19 +205,33 @@ pub fn outlooks(played: Game) -> List<Outlook> {
   List.filled_by(played.estate.bands.size, at => outlook(track(future, at)))
 }
 
-// Whether taking the mirrors and greenhouses off a band's neighbors would spare it a year of flood.
-// Their dust stays, since the player can't take that back, and so do the mirrors of one that's
-// held.
-pub fn is_flooded_by_neighbors_aid(played: Game, at: Latitude) -> Bool {
-  years = years_in_sight(played)
-  var stripped = Prospect(played)
+// How things would be with the mirrors and greenhouses taken off a band's neighbors. Their dust
+// stays, since the player can't take that back, and so do the mirrors of one that's held.
+pub fn without_neighbors_aid(start: Prospect, at: Latitude) -> Prospect {
+  var stripped = copy start
   for beside in at.neighbors() {
     while stripped.estate.remove(:greenhouse, beside) {}
     if stripped.estate.is_on(:hold, beside) { continue }
     while stripped.estate.remove(:mirror, beside) {}
   }
 
-  years_flooded(stripped, Int(at), years) < years_flooded(Prospect(played), Int(at), years)
+  stripped
+}
+
+// The same, with their standing orders switched off first.
+pub fn with_bare_neighbors(played: Game, at: Latitude) -> Prospect {
+  var released = Prospect(played)
+  for beside in at.neighbors() {
+    for which in Standing.all { _ = released.estate.switch(which, beside, false) }
+  }
+
+  without_neighbors_aid(released, at)
+}
+
+// Whether a change would leave a band fewer years of flood, as far ahead as the warnings look.
+pub fn spares_a_flood(played: Game, changed: Prospect, at: Latitude) -> Bool {
+  years = years_in_sight(played)
+  years_flooded(changed, Int(at), years) < years_flooded(Prospect(played), Int(at), years)
 }
 
 fn years_flooded(start: Prospect, at: Size, years: Size) -> Size {
