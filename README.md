@@ -229,7 +229,10 @@ has no plots.
   no longer fit, and then no orders can win the game.
 - While there's food and time to win, if any farmable band will flood or freeze within three years,
   the advice is a warning about the one that will do so soonest. What the warning says, and whether
-  its remedy is right, are only tested.
+  its remedy is right, are only tested, but for the next point.
+- It never says that nothing nearby can cool a band which would be spared a flooded year, within ten
+  years and by the end of year 40, with its neighbors' standing orders off, their mirrors parked and
+  their greenhouses sold.
 
 ### Where the proofs stop
 
@@ -239,7 +242,7 @@ the right order, that the browser keeps it, that each view and the advice use th
 forecast, and that each figure is put into the right words and drawn.
 
 They're about calls that return, and only the climate is proved never to panic. Elsewhere, an index
-or a sum that isn't proved safe is checked as the page runs. `stet prove` assumes that six
+or a sum that isn't proved safe is checked as the page runs. `stet prove` assumes that eight
 functions return where claims call them. Each only repeats work that the game or a forecast does.
 
 ## What's only tested

@@ -52,6 +52,8 @@ pub fn advise(played: Game, outlooks: [Outlook]) -> Advice {
     }
   }
 
+  claim gives_up_only_if_nothing_helps(played, result)
+
   match played.outcome() {
     some(:won) => return Advice {
       text: "You've won. Try for fewer years, or choose another world.",
@@ -93,6 +95,15 @@ pub fn advise(played: Game, outlooks: [Outlook]) -> Advice {
   if has_thawed { on_growing(played, outlooks) } else { on_the_first_thaw(played, outlooks) }
 }
 
+// It never gives up on a band that would be spared a flooded year if its neighbors were left bare.
+spec fn gives_up_only_if_nothing_helps(played: Game, told: Advice) -> Bool {
+  if told.is_urgent
+      and told.about is some(at)
+      and told.text.ends_with("in time, so farm elsewhere.") {
+    not forecast.spares_a_flood(played, forecast.with_bare_neighbors(played, at), at)
+  }
+}
+
 spec fn is_lost_in(played: Game, outlooks: [Outlook], at: Latitude, years: Int) -> Bool {
   Int(at) < outlooks.size
     and 0 <= played.estate.bands[Int(at)].temperature < 2200
@@ -102,6 +113,7 @@ spec fn is_lost_in(played: Game, outlooks: [Outlook], at: Latitude, years: Int) 
 // Of the bands that are about to be lost, the one that has least time.
 fn band_in_danger(played: Game, outlooks: [Outlook]) -> Advice? {
   claim if result is some(warning) { warning.is_urgent and warning.text.starts_with("The ") }
+  claim if result is some(warning) { gives_up_only_if_nothing_helps(played, warning) }
   claim every at: Latitude {
     every years in 1..=3 {
       if is_lost_in(played, outlooks, at, years) {
@@ -120,9 +132,7 @@ fn band_in_danger(played: Game, outlooks: [Outlook]) -> Advice? {
     for at in Latitude.all {
       if farming.condition(played.estate.band(at).temperature) != :thawed { continue }
       (outlook, when) = (outlooks[Int(at)], words.in_years(years))
-      if outlook.floods == years {
-        return urgent("The {at.label} will flood {when}. {way_to_cool(played, at)}", at)
-      }
+      if outlook.floods == years { return flood_warning(played, at, "will flood {when}") }
 
       if outlook.refreezes == years {
         return urgent("The {at.label} will freeze again {when}. {way_to_warm(played, at)}", at)
@@ -135,27 +145,50 @@ fn band_in_danger(played: Game, outlooks: [Outlook]) -> Advice? {
       and outlooks[Int(at)].drains != 1
       and farming.condition(played.estate.band(at).temperature) == :flooded
   )
-  urgent("The {at.label} is under water, and loses a farm each year. {way_to_cool(played, at)}", at)
+  flood_warning(played, at, "is under water, and loses a farm each year")
 }
 
 fn urgent(text: Str, about: Latitude) -> Advice { Advice { text, about, is_urgent: true } }
 
+table Cooling  | text: Str {
+  park         | "Park a mirror."
+  sell         | "Sell a greenhouse."
+  strip        | "The aid on its neighbors is warming it, so take that away or farm elsewhere."
+  strip_unheld | "The aid on its neighbors is warming it, so take away all but the held mirrors, or farm elsewhere."
+  switch_off   | "Switch off its neighbors' standing orders and take away their aid, or farm elsewhere."
+  give_up      | "Nothing nearby can cool it in time, so farm elsewhere."
+}
+
+fn flood_warning(played: Game, at: Latitude, trouble: Str) -> Advice {
+  claim gives_up_only_if_nothing_helps(played, result)
+
+  remedy = way_to_cool(played, at)
+  text = "The {at.label} {trouble}. {remedy.text}"
+
+  // Each of the other remedies parts from giving up at one of these two letters.
+  prove remedy == :give_up or text[text.size - 3] != 'r' or text[text.size - 18] != 's' by {
+    cases remedy
+  }
+
+  urgent(text, at)
+}
+
 // The mirrors on a held band aren't the player's to move, since the year's end shares them out
 // again.
-fn way_to_cool(played: Game, at: Latitude) -> Str {
+fn way_to_cool(played: Game, at: Latitude) -> Cooling {
   estate = played.estate
-  if estate.count(:mirror, at) > 0 and not estate.is_on(:hold, at) { return "Park a mirror." }
-  if estate.count(:greenhouse, at) > 0 { return "Sell a greenhouse." }
+  if estate.count(:mirror, at) > 0 and not estate.is_on(:hold, at) { return :park }
+  if estate.count(:greenhouse, at) > 0 { return :sell }
   if forecast.spares_a_flood(played, forecast.without_neighbors_aid(Prospect(played), at), at) {
-    if at.neighbors().any(it => estate.is_on(:hold, it) and estate.count(:mirror, it) > 0) {
-      "The aid on its neighbors is warming it, so take away all but the held mirrors, or farm elsewhere."
-    } else {
-      "The aid on its neighbors is warming it, so take that away or farm elsewhere."
-    }
-  } else if forecast.spares_a_flood(played, forecast.with_bare_neighbors(played, at), at) {
-    "Switch off its neighbors' standing orders and take away their aid, or farm elsewhere."
+    has_held_mirrors =
+      at.neighbors().any(it => estate.is_on(:hold, it) and estate.count(:mirror, it) > 0)
+    return if has_held_mirrors { :strip_unheld } else { :strip }
+  }
+
+  if forecast.spares_a_flood(played, forecast.with_bare_neighbors(played, at), at) {
+    :switch_off
   } else {
-    "Nothing nearby can cool it in time, so farm elsewhere."
+    :give_up
   }
 }
 

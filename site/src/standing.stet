@@ -40,7 +40,7 @@ pub spec fn leaves_the_rest(was: Estate, now: Estate) -> Bool {
     }
 }
 
-spec fn all_mirrors(owned: Estate) -> Int {
+pub spec fn all_mirrors(owned: Estate) -> Int {
   owned.parked_mirrors + owned.bands.sum(band => band.aid.mirrors)
 }
 
