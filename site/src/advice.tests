@@ -329,6 +329,16 @@ test "the player is told to switch off a standing order that would work against 
   expect told.ends_with(". Switch off the other bands' standing orders first.") == has_rival
 }
 
+test "the tip to save for farms says to switch off the standing orders that spend the wages" {
+  plan = "+2m4 +k4 +k3 +k5" + "\n.".repeat(3)
+  save = "The Equator is about to thaw. Save some credits for farms."
+  expect game_during(plan + "\n.").estate.credits == 29
+  expect advice_after(plan + each("\n.", "\n-k3", "\n-k5")).text
+    == "{save} Switch off the other bands' standing orders first."
+  expect advice_after(plan + "\n-k3 -k5").text == save
+  expect game_during(plan + "\n-k3 -k5\n.\n.").estate.credits == 65
+}
+
 test "the tip on growing doesn't ask for a thaw or a warming that standing orders will bring" {
   farmed = "+2m4 +k4" + "\n.".repeat(6) + "\n+4f4 w24"
   grow = "The farms grow 40 of the 300 rations that you need. "
