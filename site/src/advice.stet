@@ -204,6 +204,13 @@ fn way_to_warm(played: Game, at: Latitude) -> Str {
 fn on_the_first_thaw(played: Game, outlooks: [Outlook]) -> Advice {
   claim not result.is_urgent
 
+  // Whatever the tip, it doesn't leave another band's Keep dusted to spend the credits unmentioned.
+  claim every other: Latitude {
+    if played.estate.is_on(:keep_dusted, other) and other != result.about {
+      result.text.ends_with("Switch off the other bands' standing orders first.")
+    }
+  }
+
   estate = played.estate
   farmland = Latitude.all.filter(at => estate.limit(:farm, at) > 0)
   if farmland.first_where(at => outlooks[Int(at)].thaws is some(1..=2)) is some(at) {
