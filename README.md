@@ -229,7 +229,9 @@ has no plots.
   no longer fit, and then no orders can win the game.
 - While there's food and time to win, if any farmable band will flood or freeze within three years,
   the advice is a warning about the one that will do so soonest. What the warning says, and whether
-  its remedy is right, are only tested, but for the next point.
+  its remedy is right, are only tested, but for the last point here.
+- A tip before the first thaw says to switch off the other bands' standing orders whenever Keep
+  dusted is on for a band that it isn't about. When it says so of a hold is only tested.
 - It never says that nothing nearby can cool a band which would be spared a flooded year, within ten
   years and by the end of year 40, with its neighbors' standing orders off, their mirrors parked and
   their greenhouses sold.

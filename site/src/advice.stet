@@ -213,18 +213,16 @@ fn on_the_first_thaw(played: Game, outlooks: [Outlook]) -> Advice {
 
   estate = played.estate
   farmland = Latitude.all.filter(at => estate.limit(:farm, at) > 0)
+
+  // What counts is where the aid will be once the standing orders have moved it.
+  prepared = standing.carried_out(estate)
   if farmland.first_where(at => outlooks[Int(at)].thaws is some(1..=2)) is some(at) {
-    return Advice {
-      text: "The {at.label} is about to thaw. Save some credits for farms.",
-      about: at,
-    }
+    text = "The {at.label} is about to thaw. Save some credits for farms."
+    return minding_rivals(prepared, Advice { text, about: at })
   }
 
   best = farmland.max_by(at => (at.sunlight, estate.limit(:farm, at)))
     else panic("every world has farmland")
-
-  // What counts is where the aid will be once the standing orders have moved it.
-  prepared = standing.carried_out(estate)
   aided =
     Latitude.all.filter(at => prepared.band(at).aid != Aid {} or estate.is_on(:keep_dusted, at))
   tip = match aided {
@@ -255,6 +253,10 @@ fn on_the_first_thaw(played: Game, outlooks: [Outlook]) -> Advice {
     }
   }
 
+  minding_rivals(prepared, tip)
+}
+
+fn minding_rivals(prepared: Estate, take tip: Advice) -> Advice {
   if not has_rival(prepared, tip.about) { return tip }
   Advice { ..tip, text: "{tip.text} Switch off the other bands' standing orders first." }
 }
@@ -262,6 +264,10 @@ fn on_the_first_thaw(played: Game, outlooks: [Outlook]) -> Advice {
 // Whether a standing order on another band takes credits or mirrors that are meant for this one.
 // Until the player has chosen a band, any standing order might.
 fn has_rival(prepared: Estate, chosen: Latitude?) -> Bool {
+  claim every other: Latitude {
+    if prepared.is_on(:keep_dusted, other) and other != chosen { result }
+  }
+
   var is_ahead = true
   for other in standing.serving_order(prepared) {
     if other == chosen {
