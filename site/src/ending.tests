@@ -116,3 +116,9 @@ fn warnings_on_new_game(tab: BrowserTab) -> List<Text> {
   tab.click("Cancel")
   warnings
 }
+
+test "the top bar counts a lost game's years in the singular or the plural" {
+  set_time_limit(120s)
+  (plan, date) = each(("r12", "Hibernia · After 1 year"), (".\nr11", "Hibernia · After 2 years"))
+  expect open_game(plan: plan).texts(css("#year")) == [date]
+}
