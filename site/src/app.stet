@@ -69,7 +69,7 @@ view Dialogs() {
 
 view TopBar() {
   live date = if session.is_over {
-    "After {session.current.past.size} years"
+    "After {session.current.past.size.with_noun("year", "years")}"
   } else {
     "Year {session.current.year()} of {game.last_year}"
   }
