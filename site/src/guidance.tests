@@ -102,3 +102,21 @@ test "on a small phone, Tab leaves no control behind a long warning" {
     tab.press("tab")
   }
 }
+
+test "in half a screen, all of a warning shows with End year, even when it's scrolled to the shop" {
+  set_time_limit(240s)
+  (width, height) = each((700, 700), (800, 600), (960, 700), (1000, 800))
+  tab = open_game()
+  tab.resize(width, height)
+  for _ in 0..12 { tab.press("r") }
+  expect tab.texts(css("#advice"))
+    == ["There's no food left. Ending this year loses the game, so undo the sale."]
+  for is_scrolled in [false, true] {
+    if is_scrolled { tab.focus(css("#greenhouse .add")) }
+    (text, bar) = (tab.bounding_box(css("#advice")), tab.bounding_box(css(".vault")))
+    button = tab.bounding_box("End year")
+    expect (tab.bounding_box(css(".top")).y < 0.0) == is_scrolled
+    expect 0.0 <= text.y and text.y + text.height <= bar.y
+    expect button.y + button.height <= F64(height)
+  }
+}
