@@ -1,0 +1,68 @@
+#!/usr/bin/env node
+// With fonts from 16 to 24 pixels, in windows of 390 by 600 or more, every control can be reached
+// and every row read. With the usual font, all of the advice shows whenever End year does.
+// For a longer search, set DRAWS to the number of windows to draw for each scene.
+import { firstYears, savedDuring, withTab } from "./support/browser.mjs";
+import { layoutFaults } from "./support/layout_faults.mjs";
+
+const nearlyWon = firstYears(23).replace(" w70", "");
+const crowded = savedDuring(`${firstYears(18)}\n-6m7 -3g7 +k7 +h7 +6m0\n.`);
+
+// Each has a part of the page at its fullest, and `shows` makes sure of that.
+const scenes = [
+  { saved: "garbage", shows: "couldn't be read" },
+  { saved: savedDuring(`${firstYears(5)}\n-2m4`), shows: "Sow for 30" },
+  { saved: savedDuring("+k0 +k1 +k2 +k3 +k4 +k5 w99"), shows: "a sale must leave" },
+  { saved: crowded, shows: "Refreezes in 3 years" },
+  { saved: savedDuring(nearlyWon + "\n.".repeat(17)), shows: "Enough to the end" },
+  {
+    saved: savedDuring(`${nearlyWon}\n.\n.\n+6m3 +6m5 +4g3 +4g5 +k0 r45\n+h3 r10`),
+    press: "#band-north_tropic",
+    shows: "all but the held mirrors",
+  },
+  { saved: savedDuring("r12\n."), shows: "Go back 5 years" },
+  { saved: crowded, press: "[aria-label='New game']", shows: "Choosing one ends" },
+  { saved: crowded, press: "[aria-label=Logbook]", shows: "In store" },
+  { saved: crowded, press: "[aria-label=Help]", shows: "Back to the planet" },
+];
+
+// The draws are the same on every run.
+let seed = 1;
+const draw = (low, high) => low + ((seed = (seed * 48271) % 2147483647) % (high - low + 1));
+
+// A layout is tightest just past the width where it takes over, in pixels or in ems.
+function windows() {
+  const sizes = [
+    { font: 20, width: 1366, height: 650 },
+    { font: 20, width: 1024, height: 768 },
+    { font: 24, width: 1280, height: 720 },
+  ];
+  for (const font of [16, 20, 24]) {
+    const widths = [390, ...[640, 1000, 1180].flatMap((it) => [it + 1, (it * font) / 16 + 1])];
+    for (const width of new Set(widths)) {
+      for (const height of new Set([600, (600 * font) / 16])) sizes.push({ font, width, height });
+    }
+  }
+
+  for (let count = 0; count < (process.env.DRAWS ?? 15); count++) {
+    const font = Math.max(16, draw(14, 24));
+    sizes.push({ font, width: draw(390, draw(500, 2600)), height: draw(600, draw(700, 1500)) });
+  }
+
+  return sizes;
+}
+
+await withTab(async (tab) => {
+  for (const { saved, press, shows } of scenes) {
+    await tab.open(saved);
+    if (press) await tab.run((selector) => document.querySelector(selector).click(), press);
+    await tab.until((text) => document.body.innerText.includes(text), shows);
+    for (const size of windows()) {
+      await tab.setWindow(size);
+      const faults = await tab.run(layoutFaults, size.font === 16);
+      if (faults.length === 0) continue;
+      console.error(`"${shows}" at ${JSON.stringify(size)}: ${faults.slice(0, 4).join(", ")}`);
+      process.exitCode = 1;
+    }
+  }
+});
