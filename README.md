@@ -108,9 +108,10 @@ Where the brief was silent, these were decided:
 - An order that would leave a switch as it is gets refused, so that Undo always has an effect.
 - The list shows farms out of plots, and never covers the globe. Its rows are level with the globe's
   stripes, except in a window of 640 pixels or less, where they go under the globe.
-- In such a window the advice sits on top of the bottom bar, so it shows whenever End year does. At
-  390 by 800 pixels, all of it and the whole globe can be seen without scrolling. Long advice, or a
-  bill for standing orders, can leave the list's last rows to be scrolled to.
+- In a window of 1000 pixels or less, the advice sits on top of the bottom bar. With the usual font,
+  in any window of 390 by 600 or more, all of it shows whenever End year does. At 390 by 800, it and
+  the whole globe can be seen without scrolling. Long advice, or a note on a sale or on standing
+  orders, can leave the list's last rows to be scrolled to.
 
 The advice gives the first of these that applies:
 

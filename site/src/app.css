@@ -30,7 +30,7 @@
 
 @media (width <= 1000px) {
   .game {
-    grid-template: "top" "planet" "advice" "band" "vault" / minmax(0, 1fr);
+    grid-template: "top" "planet" "band" "vault" / minmax(0, 1fr);
     height: auto;
     padding: 10px 10px 0;
   }
@@ -38,16 +38,17 @@
   .top { flex-wrap: wrap; gap: 6px 0 }
   .top h1 { font-size: clamp(1rem, 4.4vw, 1.45rem) }
   .planet { grid-template-rows: clamp(400px, 68vw, 560px) }
-}
 
-/* On a phone the advice goes with the bottom bar, so that a warning shows whenever End year does. */
-@media (width <= 640px) {
-  .game { grid-template: "top" "planet" "band" "vault" / minmax(0, 1fr) }
-  .planet { grid-template-rows: auto }
+  /* The advice goes with the bottom bar, so that a warning shows whenever End year does. */
   .dock { grid-area: vault; display: block }
 }
 
-@media (width <= 640px) and (height >= 600px) {
+@media (width <= 640px) {
+  .planet { grid-template-rows: auto }
+}
+
+/* The advice and the credits stay in view while the page is scrolled to the shop. */
+@media (width <= 1000px) and (height >= 600px) {
   .dock { position: sticky; bottom: 0; border-radius: 14px 14px 0 0; box-shadow: 0 -4px 10px var(--space) }
 
   /* Whatever takes the focus is scrolled clear of the bar and the longest advice. */

@@ -62,7 +62,10 @@ dd { font-size: 1.45rem; font-weight: 600 }
     grid-template-columns: minmax(0, 1fr) auto;
     gap: 6px 12px;
     padding: 8px 12px;
-    border-radius: 14px 14px 0 0;
+
+    /* The advice sits on top of the bar. */
+    border-top: 0;
+    border-radius: 0;
   }
 
   .census, .stores { grid-column: 1 / -1 }
@@ -82,18 +85,7 @@ dd { font-size: 1.45rem; font-weight: 600 }
   .onward { height: 46px; padding-inline: 12px; font-size: 0.95rem }
 }
 
-/* The credits stay in view while the page is scrolled to the shop. */
-@media (width <= 1000px) and (height >= 600px) {
-  .vault { position: sticky; bottom: 0; box-shadow: 0 -6px 18px var(--space) }
-
-  /* Whatever takes the focus is scrolled clear of the bar. */
-  :global(.game > section :is(button, input, [tabindex])) { scroll-margin-bottom: 12rem }
-}
-
 @media (width <= 640px) {
-  /* The advice sits on top of the bar. */
-  .vault { border-top: 0; border-radius: 0; box-shadow: none }
-
   /* A sale can shorten this note, which would move Sell from under the player's finger. */
   .waking p { min-height: 2lh; line-height: 1.2 }
 }
