@@ -16,7 +16,7 @@ If the saved game can't be read, the page says so and shows a new one. The notic
 are kept until the player chooses a world, or gives an order that's allowed.
 
     stet run --watch    # serves it at http://127.0.0.1:8080
-    stet test           # needs Node 22.15 or later, and Chromium
+    stet test --scripts # needs Node 22.15 or later, and Chromium
     stet prove
     stet release        # writes the site to site/dist
 
@@ -106,12 +106,16 @@ Where the brief was silent, these were decided:
 - From year 31, food that will last through year 40 reads "Enough to the end". Once that year is
   over, it still does if everyone was fed in it, and otherwise reads "Short this year".
 - An order that would leave a switch as it is gets refused, so that Undo always has an effect.
+- With fonts from 16 to 24 pixels, in windows of 390 by 600 or more, every control can be reached and
+  every row read, scrolling if need be. A larger font is laid out as a smaller window would be, so
+  the sizes below are for the usual font of 16 pixels, and grow with it.
 - The list shows farms out of plots, and never covers the globe. Its rows are level with the globe's
   stripes, except in a window of 640 pixels or less, where they go under the globe.
-- In a window of 1000 pixels or less, the advice sits on top of the bottom bar. With the usual font,
-  in any window of 390 by 600 or more, all of it shows whenever End year does. At 390 by 800, it and
-  the whole globe can be seen without scrolling. Long advice, or a note on a sale or on standing
-  orders, can leave the list's last rows to be scrolled to.
+- In a window of 1000 pixels or less, the advice sits on top of the bottom bar. Both stay in view
+  as the page is scrolled, unless the window is under 320 wide or 600 high.
+- With the usual font, in any window of 390 by 600 or more, all of the advice shows whenever End year
+  does. At 390 by 800, it and the whole globe can be seen without scrolling. Long advice, or a note
+  on a sale or on standing orders, can leave the list's last rows to be scrolled to.
 
 The advice gives the first of these that applies:
 
@@ -264,9 +268,13 @@ on every world, and open saves that are old or unreadable. They also read back t
 each band's warnings and tipping point, and pixels of the globe and the chart, including which bands
 have domes and town lights. How many of those a band has isn't tested.
 
+A page test can't set the browser's font, so the scripts in test/ open the built site in Chromium.
+They try ten scenes, dialogs included, in some 45 fonts and windows each, and look for a control that
+can't be reached, text that overlaps or spills, and End year without the advice.
+
 ## The code
 
-It's all in site/src.
+It's all in site/src, but for the scripts in test/.
 
 | Files | What they hold |
 |-|-|

@@ -39,6 +39,6 @@ svg { flex: none }
 /* News appears over the sky, where it covers no control. */
 .toasts { --toasts-inset: 4.6rem auto auto 1.2rem; width: min(17rem, 60vw) }
 
-@media (width >= 1700px) and (height >= 900px) {
+@media (width >= 106.25em) and (height >= 56.25em) {
   :root { font-size: 118% }
 }

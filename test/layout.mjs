@@ -14,7 +14,7 @@ const scenes = [
   { saved: savedDuring(`${firstYears(5)}\n-2m4`), shows: "Sow for 30" },
   { saved: savedDuring("+k0 +k1 +k2 +k3 +k4 +k5 w99"), shows: "a sale must leave" },
   { saved: crowded, shows: "Refreezes in 3 years" },
-  { saved: savedDuring(nearlyWon + "\n.".repeat(17)), shows: "Enough to the end" },
+  { saved: savedDuring(`${nearlyWon}${"\n.".repeat(17)} r50`), shows: "10,071" },
   {
     saved: savedDuring(`${nearlyWon}\n.\n.\n+6m3 +6m5 +4g3 +4g5 +k0 r45\n+h3 r10`),
     press: "#band-north_tropic",
@@ -34,6 +34,7 @@ const draw = (low, high) => low + ((seed = (seed * 48271) % 2147483647) % (high 
 function windows() {
   const sizes = [
     { font: 20, width: 1366, height: 650 },
+    { font: 20, width: 1280, height: 600 },
     { font: 20, width: 1024, height: 768 },
     { font: 24, width: 1280, height: 720 },
   ];

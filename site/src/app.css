@@ -1,3 +1,6 @@
+/* Widths and heights that have to hold text are in rems, and those of windows in ems, so that a
+   larger font is laid out as a smaller window would be. Two columns also need 1000 pixels, however
+   small the font. */
 .game {
   display: grid;
   grid-template:
@@ -8,8 +11,8 @@
     / minmax(0, 1fr) clamp(26rem, 35vw, 36rem);
   gap: 0.625rem 18px;
   height: 100dvh;
-  min-height: 650px;
-  max-width: 1900px;
+  min-height: 40.625rem;
+  max-width: max(1900px, 100rem);
   margin-inline: auto;
   padding: 10px 18px 14px;
 }
@@ -26,9 +29,9 @@
 /* A notice has a row of its own, under the top bar's. */
 .alert { flex-basis: 100%; order: 2; padding-block: 6px }
 .top:has(.alert) { flex-wrap: wrap }
-.game:has(.top .alert) { min-height: 690px }
+.game:has(.top .alert) { min-height: 43.125rem }
 
-@media (width <= 1000px) {
+@media (width <= max(62.5em, 1000px)) {
   .game {
     grid-template: "top" "planet" "band" "vault" / minmax(0, 1fr);
     height: auto;
@@ -37,18 +40,19 @@
 
   .top { flex-wrap: wrap; gap: 6px 0 }
   .top h1 { font-size: clamp(1rem, 4.4vw, 1.45rem) }
-  .planet { grid-template-rows: clamp(400px, 68vw, 560px) }
+  .planet { grid-template-rows: clamp(25rem, 68vw, 35rem) }
 
   /* The advice goes with the bottom bar, so that a warning shows whenever End year does. */
   .dock { grid-area: vault; display: block }
 }
 
-@media (width <= 640px) {
+@media (width <= 40em) {
   .planet { grid-template-rows: auto }
 }
 
-/* The advice and the credits stay in view while the page is scrolled to the shop. */
-@media (width <= 1000px) and (height >= 600px) {
+/* The advice and the credits stay in view while the page is scrolled to the shop, if that leaves
+   room for it. */
+@media (20em <= width <= max(62.5em, 1000px)) and (height >= 37.5em) {
   .dock { position: sticky; bottom: 0; border-radius: 14px 14px 0 0; box-shadow: 0 -4px 10px var(--space) }
 
   /* Whatever takes the focus is scrolled clear of the bar and the longest advice. */

@@ -26,6 +26,6 @@ figcaption span::before {
 .tipping { --stroke: 2px dotted #8fdc84; color: var(--thawed) }
 .tipping, .no-tipping { margin-left: auto; cursor: help }
 
-@media (width <= 1000px) {
+@media (width <= max(62.5em, 1000px)) {
   .paper { min-height: 200px }
 }

@@ -31,12 +31,12 @@ canvas {
 }
 
 /* The sky can run to the window's edge, which leaves the globe a little larger. */
-@media (1000px < width <= 1180px) {
+@media (max(62.5em, 1000px) < width <= 73.75em) {
   .stage { margin-left: -18px }
 }
 
 /* A phone hasn't the width for rows that are level with a whole globe, so they go under it. */
-@media (width <= 640px) {
+@media (width <= 40em) {
   .stage { container-type: inline-size; padding-bottom: 10px }
   .scene { --height: min(51cqw, 300px); width: 100%; height: auto }
   canvas { position: static; display: block; height: var(--height); margin-inline: auto }

@@ -43,13 +43,13 @@
   white-space: nowrap;
 }
 
-@media (width <= 1000px) {
+@media (width <= max(62.5em, 1000px)) {
   .goals { flex-basis: 100%; order: 1; justify-content: start; gap: 0 14px }
 
   /* Here the advice is the top of the bottom bar. */
   .advisor { gap: 8px; min-height: 2.5rem; padding: 5px 10px; border-radius: 14px 14px 0 0 }
 }
 
-@media (width <= 640px) {
+@media (width <= 40em) {
   .advisor p { font-size: 0.84rem; line-height: 1.2 }
 }

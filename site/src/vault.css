@@ -33,11 +33,11 @@ dd { font-size: 1.45rem; font-weight: 600 }
 #food dd { width: fit-content }
 #sell { position: absolute; inset: 0.3rem 0 auto auto; width: 4rem; padding-inline: 0 }
 
-.waking { display: grid; grid-template-columns: 1fr 92px; align-items: center; gap: 4px 10px }
+.waking { display: grid; grid-template-columns: 1fr 5.75rem; align-items: center; gap: 4px 10px }
 .waking input { width: 100%; min-width: 0 }
 .waking p { grid-column: 1 / -1 }
 #wake, #sell { border: 1px solid #3a4a70; background: #18233b; white-space: nowrap }
-.onward { height: 52px; padding-inline: 22px; font-size: 1.05rem; font-weight: 600 }
+.onward { height: 3.25rem; padding-inline: 22px; font-size: 1.05rem; font-weight: 600 }
 
 /* These sit on the bar's edge, over End year and Sell, so that nothing moves as they come and go. */
 #bill { right: 14px }
@@ -53,11 +53,11 @@ dd { font-size: 1.45rem; font-weight: 600 }
   line-height: 1.3;
 }
 
-@media (width <= 1180px) {
+@media (width <= 73.75em) {
   .pods { display: none }
 }
 
-@media (width <= 1000px) {
+@media (width <= max(62.5em, 1000px)) {
   .vault {
     grid-template-columns: minmax(0, 1fr) auto;
     gap: 6px 12px;
@@ -77,15 +77,22 @@ dd { font-size: 1.45rem; font-weight: 600 }
   #harvest { justify-self: end }
   dd { font-size: 1.15rem }
   .note { font-size: 0.72rem }
-  .waking { grid-template-columns: 1fr 84px; gap: 2px 8px }
+  .waking { grid-template-columns: 1fr 5.25rem; gap: 2px 8px }
   #bill, #sale-note { position: static; grid-column: 1 / -1; padding: 0; border: 0 }
   #bill { text-align: right }
   #sale-note { text-align: center }
   .waking, .onward { order: 1 }
-  .onward { height: 46px; padding-inline: 12px; font-size: 0.95rem }
+  .onward { height: 2.875rem; padding-inline: 12px; font-size: 0.95rem }
 }
 
-@media (width <= 640px) {
+@media (width <= 40em) {
   /* A sale can shorten this note, which would move Sell from under the player's finger. */
   .waking p { min-height: 2lh; line-height: 1.2 }
+}
+
+/* With a large font on a phone, the bar needs more rows. */
+@media (width < 20em) {
+  .stores { display: flex; flex-wrap: wrap; gap: 6px 1rem }
+  #credits { min-width: 5.5rem }
+  .waking, .onward { grid-column: 1 / -1 }
 }
