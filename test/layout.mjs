@@ -20,6 +20,13 @@ const scenes = [
     press: "#band-north_tropic",
     shows: "all but the held mirrors",
   },
+  {
+    saved: savedDuring(
+      `${firstYears(16)}\n+2f3 -1g6 -4g3 +h3 r7\n+h1 w35 +k6 w40 +h2\nw7 r4 w37 +5f7\n+h0 r1 r8 +h5`,
+    ),
+    press: "#band-north_barrens",
+    shows: "Needs thawed ground",
+  },
   { saved: savedDuring("r12\n."), shows: "Go back 5 years" },
   { saved: crowded, press: "[aria-label='New game']", shows: "Choosing one ends" },
   { saved: crowded, press: "[aria-label=Logbook]", shows: "In store" },
@@ -50,7 +57,8 @@ function windows() {
     sizes.push({ font, width: draw(390, draw(500, 2600)), height: draw(600, draw(700, 1500)) });
   }
 
-  return sizes;
+  // A touch screen has larger controls.
+  return sizes.flatMap((size) => [size, { ...size, isTouch: true }]);
 }
 
 await withTab(async (tab) => {

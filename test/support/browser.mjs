@@ -104,7 +104,8 @@ class Tab {
     await this.until(() => document.querySelector(".vault") !== null);
   }
 
-  async setWindow({ font, width, height }) {
+  async setWindow({ font, width, height, isTouch = false }) {
+    await this.send("Emulation.setTouchEmulationEnabled", { enabled: isTouch });
     await this.send("Page.setFontSizes", { fontSizes: { standard: font } });
     await this.send("Emulation.setDeviceMetricsOverride", {
       width,
