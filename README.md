@@ -269,8 +269,9 @@ each band's warnings and tipping point, and pixels of the globe and the chart, i
 have domes and town lights. How many of those a band has isn't tested.
 
 A page test can't set the browser's font, so the scripts in test/ open the built site in Chromium.
-They try ten scenes, dialogs included, in some 45 fonts and windows each, and look for a control that
-can't be reached, text that overlaps or spills, and End year without the advice.
+They try eleven scenes, dialogs included, in some 45 fonts and windows each, with and without a
+touch screen. They look for a control that can't be reached, text that overlaps or spills, and End
+year without the advice.
 
 ## The code
 

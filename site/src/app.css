@@ -2,6 +2,7 @@
    larger font is laid out as a smaller window would be. Two columns also need 1000 pixels, however
    small the font. */
 .game {
+  --least-height: 40.625rem;
   display: grid;
   grid-template:
     "top top" auto
@@ -10,8 +11,7 @@
     "vault vault" auto
     / minmax(0, 1fr) clamp(26rem, 35vw, 36rem);
   gap: 0.625rem 18px;
-  height: 100dvh;
-  min-height: 40.625rem;
+  min-height: max(100dvh, var(--least-height));
   max-width: max(1900px, 100rem);
   margin-inline: auto;
   padding: 10px 18px 14px;
@@ -29,12 +29,12 @@
 /* A notice has a row of its own, under the top bar's. */
 .alert { flex-basis: 100%; order: 2; padding-block: 6px }
 .top:has(.alert) { flex-wrap: wrap }
-.game:has(.top .alert) { min-height: 43.125rem }
+.game:has(.top .alert) { --least-height: 43.125rem }
 
 @media (width <= max(62.5em, 1000px)) {
   .game {
     grid-template: "top" "planet" "band" "vault" / minmax(0, 1fr);
-    height: auto;
+    min-height: 0;
     padding: 10px 10px 0;
   }
 

@@ -3,7 +3,6 @@
   display: flex;
   flex-direction: column;
   gap: 9px;
-  min-height: 0;
   padding: 12px 14px 14px;
   border: 1px solid var(--line);
   border-radius: 14px;
