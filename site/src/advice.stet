@@ -166,9 +166,7 @@ fn flood_warning(played: Game, at: Latitude, trouble: Str) -> Advice {
   text = "The {at.label} {trouble}. {remedy.text}"
 
   // Each of the other remedies parts from giving up at one of these two letters.
-  prove remedy == :give_up or text[text.size - 3] != 'r' or text[text.size - 18] != 's' by {
-    cases remedy
-  }
+  prove remedy == :give_up or text[text.size - 3] != 'r' or text[text.size - 18] != 's'
 
   urgent(text, at)
 }

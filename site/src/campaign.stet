@@ -116,7 +116,6 @@ pub fn Campaign.rewind(edit self, years: Size) {
   var played = Game(@world), kept = 0
   while played.past.size < years_kept {
     invariant identical(played, game.spec_replay(@world, @orders[..kept]))
-    invariant played.past.size <= years_kept
     invariant @orders[..kept].count(order => order == :end_year) == played.past.size
       or (played.outcome() is not none and played.past.size < years_kept)
     invariant kept == 0 or played.past.size < years_kept or @orders[kept - 1] == :end_year

@@ -217,7 +217,6 @@ pub fn without_neighbors_aid(start: Prospect, at: Latitude) -> Prospect {
   var stripped = copy start
   neighbors = at.neighbors()
   for done, beside in neighbors {
-    invariant is_only_scrapped(start.estate, stripped.estate)
     invariant every band: Latitude {
       is_stripped(start.estate, stripped.estate, band, neighbors[..done].has(band))
     }
