@@ -106,16 +106,16 @@ Where the brief was silent, these were decided:
 - From year 31, food that will last through year 40 reads "Enough to the end". Once that year is
   over, it still does if everyone was fed in it, and otherwise reads "Short this year".
 - An order that would leave a switch as it is gets refused, so that Undo always has an effect.
-- With fonts from 16 to 24 pixels, in windows of 390 by 600 or more, every control can be reached and
-  every row read, scrolling if need be. A larger font is laid out as a smaller window would be, so
-  the sizes below are for the usual font of 16 pixels, and grow with it.
+- With fonts from 16 to 24 pixels, in windows of 390 by 600 or more, every control can be reached
+  and every row read, scrolling if need be. A larger font is laid out as a smaller window would be,
+  so the sizes below are for the usual font of 16 pixels, and grow with it.
 - The list shows farms out of plots, and never covers the globe. Its rows are level with the globe's
   stripes, except in a window of 640 pixels or less, where they go under the globe.
 - In a window of 1000 pixels or less, the advice sits on top of the bottom bar. Both stay in view
   as the page is scrolled, unless the window is under 320 wide or 600 high.
-- With the usual font, in any window of 390 by 600 or more, all of the advice shows whenever End year
-  does. At 390 by 800, it and the whole globe can be seen without scrolling. Long advice, or a note
-  on a sale or on standing orders, can leave the list's last rows to be scrolled to.
+- With the usual font, in any window of 390 by 600 or more, all of the advice shows whenever End
+  year does. At 390 by 800, it and the whole globe can be seen without scrolling. Long advice, or a
+  note on a sale or on standing orders, can leave the list's last rows to be scrolled to.
 
 The advice gives the first of these that applies:
 
@@ -160,9 +160,9 @@ It never suggests selling rations. Nor does it ask for what a standing order wil
 - The stores start at 120 rations, and change only by a sale that the player orders, or as a year
   ends: down by one for each worker fed, and up by just what the farms grew under the rule above. A
   colony with no farms gains no food.
-- A sale is allowed just when the game is on, there's a ration in store and, if anyone has been woken
-  this year, it leaves one for everyone awake. It takes ten, or all that are left, and adds just as
-  many credits. It changes nothing on the planet, nobody's sleep and no past year's record.
+- A sale is allowed just when the game is on, there's a ration in store and, if anyone has been
+  woken this year, it leaves one for everyone awake. It takes ten, or all that are left, and adds
+  just as many credits. It changes nothing on the planet, nobody's sleep and no past year's record.
 - A game is won if, and only if, its last three years each had everyone awake and a harvest that was
   enough for them. Otherwise it ends just when everyone is asleep, or year 40 is over.
 
@@ -198,8 +198,8 @@ It never suggests selling rations. Nor does it ask for what a standing order wil
   farm, thawed and dry ground. An order that's refused changes nothing.
 - No band has more farms than plots, and every mirror is aimed or parked.
 - A game is its saved orders, taken in turn, and nothing else. Giving an order saves that one alone,
-  and only if it's allowed. Going back drops orders to the start of the year that many years before, or
-  of the first.
+  and only if it's allowed. Going back drops orders to the start of a year, which is as many years
+  earlier as was asked, or else the first.
 - Undo puts the game back just as it was before the latest order or going back, and can be repeated.
 
 **The forecasts**
@@ -234,12 +234,13 @@ has no plots.
   no longer fit, and then no orders can win the game.
 - While there's food and time to win, if any farmable band will flood or freeze within three years,
   the advice is a warning about the one that will do so soonest. What the warning says, and whether
-  its remedy is right, are only tested, but for the last point here.
-- A tip before the first thaw says to switch off the other bands' standing orders whenever Keep
-  dusted is on for a band that it isn't about. When it says so of a hold is only tested.
+  its remedy is right, are only tested, but for the next point.
 - It never says that nothing nearby can cool a band which would be spared a flooded year, within ten
   years and by the end of year 40, with its neighbors' standing orders off, their mirrors parked and
   their greenhouses sold.
+- Each tip for the first thaw says to switch off the other bands' standing orders whenever Keep
+  dusted is on for a band that it isn't about. Which tip is given, when it says that of a hold, and
+  that it otherwise doesn't say it, are only tested.
 
 ### Where the proofs stop
 

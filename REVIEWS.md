@@ -1,5 +1,8 @@
 # Reviews
 
+The five bugs below have been mended, and the owner has settled the questions. README.md has the
+rules as they now stand.
+
 ## 2027-01-09, of 99ce1ae
 
 Two bugs, both in the advice on floods. None was found in the rules, the figures or the saved game.
