@@ -1,6 +1,6 @@
 import ./estate { Item, Standing, Switches }
 import ./helpers {
-  first_years, game_after, game_during, nearly_won_until, orders_in, quiet_until, switching,
+  first_years, game_after, game_during, game_with_detour, nearly_won_until, quiet_until, switching,
 }
 import ./worlds { World }
 
@@ -121,7 +121,7 @@ test "the advice on a flood can be followed, and blames the neighbors just when 
   order_count: u8,
   heated: Latitude,
 ) {
-  heat_and_follow_advice(game_after(world, order_count, []), heated)
+  heat_and_follow_advice(game_with_detour(world, order_count, []), heated)
 }
 
 test "the advice on a flood can be followed whichever switches are on" (
@@ -130,7 +130,7 @@ test "the advice on a flood can be followed whichever switches are on" (
   heated: Latitude,
   switches: [Switches; 9],
 ) {
-  heat_and_follow_advice(game_after(world, order_count, switching(switches)), heated)
+  heat_and_follow_advice(game_with_detour(world, order_count, switching(switches)), heated)
 }
 
 fn heat_and_follow_advice(start: Game, heated: Latitude) {
@@ -153,7 +153,7 @@ test "late in a game, the neighbors are blamed just when that helps by the end o
   (year, years_heated) = (each(28, 33, 35, 36), each(1..=3))
   (north, south) = each((1, 3), (2, 4), (3, 5))
   heat = "\n+6m{north} +6m{south}" + "\n.".repeat(years_heated - 1)
-  var played = game.replay(:hibernia, orders_in(nearly_won_until(year) + heat))
+  var played = game_after(nearly_won_until(year) + heat)
   while played.outcome() is none {
     while follow_flood_advice(edit played) {}
     expect played.apply(:end_year)
@@ -220,7 +220,7 @@ test "the full harvests so far count toward the three" {
   expect advice_after(in_time).text == "Everyone is awake. Keep the farms safe for 2 more harvests."
   expect advice_after(in_time + "\n.").text
     == "Everyone is awake. Keep the farms safe for 1 more harvest."
-  expect game.replay(:hibernia, orders_in(in_time + "\n.")).outcome() == some(:won)
+  expect game_after(in_time + "\n.").outcome() == some(:won)
   expect advice_after(nearly_won_until(39) + each("\nw70", "\nw70\n.")).text == too_late
 }
 
@@ -372,7 +372,7 @@ test "the advice never suggests selling rations" (
   order_count: u8,
   detour: List<game.Order>,
 ) {
-  played = game_after(world, order_count, detour)
+  played = game_with_detour(world, order_count, detour)
   told = advise(played, forecast.outlooks(played)).text.lower_ascii()
   rest = told.replace("sell a greenhouse", "").replace("undo the sale", "")
   expect not rest.contains("sell") and not rest.contains("sale")

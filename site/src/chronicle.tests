@@ -1,7 +1,7 @@
-import ./helpers { first_years, orders_in }
+import ./helpers { first_years, game_after }
 
 fn last_news(plan: Str) -> Text {
-  entries(game.replay(:hibernia, orders_in(plan))).last()?.news else panic("a year has passed")
+  entries(game_after(plan)).last()?.news else panic("a year has passed")
 }
 
 test "a flood, its draining and a frost are each told once" {

@@ -1,11 +1,7 @@
+import ./helpers { after_a_century }
+
 fn band(sunlight: Sunlight, degrees: Int, aid: Aid = Aid {}) -> Band {
   Band { sunlight, temperature: degrees * degree, aid }
-}
-
-fn after_a_century(start: [Band]) -> List<Band> {
-  var bands: List<Band> = start
-  for _ in 0..100 { bands = after_a_year(bands) }
-  bands
 }
 
 test "a year's balance matches one worked out by hand" {

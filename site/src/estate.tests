@@ -1,10 +1,12 @@
+import ./climate { Temperature, degree }
+
 fn add_all(edit estate: Estate, item: Item, at: Latitude, count: Int) {
   for _ in 0..count { expect estate.add(item, at) }
 }
 
-fn with_equator_at(degrees: Int) -> Estate {
+fn estate_with_equator_at(temperature: Temperature) -> Estate {
   var estate = Estate(:hibernia)
-  estate.bands[4].temperature = degrees * climate.degree
+  estate.bands[4].temperature = temperature
   estate.earn(1000)
   estate
 }
@@ -27,17 +29,17 @@ test "a greenhouse sells for half its price, and dust can't be swept up" {
 }
 
 test "a farm needs a free plot that's thawed and dry" {
-  expect with_equator_at(-1).obstacle(:farm, :equator) == some(:too_cold)
-  expect with_equator_at(22).obstacle(:farm, :equator) == some(:under_water)
+  expect estate_with_equator_at(-1 * degree).obstacle(:farm, :equator) == some(:too_cold)
+  expect estate_with_equator_at(22 * degree).obstacle(:farm, :equator) == some(:under_water)
   expect Estate(:thule).obstacle(:farm, :equator) == some(:no_farmland)
 
-  var estate = with_equator_at(0)
+  var estate = estate_with_equator_at(0)
   add_all(edit estate, :farm, :equator, 4)
   expect estate.obstacle(:farm, :equator) == some(:no_room)
 }
 
 test "the harvest goes by the temperature at the end of the year" {
-  var estate = with_equator_at(1)
+  var estate = estate_with_equator_at(1 * degree)
   add_all(edit estate, :farm, :equator, 3)
 
   // The equator reaches 3.3 degrees, where each farm grows five rations.
@@ -45,7 +47,7 @@ test "the harvest goes by the temperature at the end of the year" {
 }
 
 test "a flood spoils the crop and takes one farm a year" {
-  var estate = with_equator_at(21)
+  var estate = estate_with_equator_at(21 * degree)
   add_all(edit estate, :farm, :equator, 2)
   add_all(edit estate, :mirror, :equator, 6)
   for farms_left in [1, 0, 0] {

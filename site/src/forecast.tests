@@ -1,18 +1,18 @@
 import ./estate { Switches }
 import ./game { Game, Order }
 import ./helpers {
-  first_years, game_after, game_during, orders_in, quiet_until, switching, winning_plan,
+  first_years, game_after, game_during, game_with_detour, quiet_until, switching, winning_plan,
 }
 import ./worlds { World }
 
-fn with_equator_at(temperature: Temperature) -> List<Band> {
+fn bands_with_equator_at(temperature: Temperature) -> List<Band> {
   var bands = World.hibernia.bands_at_dawn()
   bands[4].temperature = temperature
   bands
 }
 
 test "what's forecast is what happens" (world: World, order_count: u8, detour: List<Order>) {
-  expect_forecasts_come_true(game_after(world, order_count, detour))
+  expect_forecasts_come_true(game_with_detour(world, order_count, detour))
 }
 
 test "what's forecast is what happens, whichever switches are on" (
@@ -21,7 +21,7 @@ test "what's forecast is what happens, whichever switches are on" (
   detour: List<Order>,
   switches: [Switches; 9],
 ) {
-  expect_forecasts_come_true(game_after(world, order_count, detour + switching(switches)))
+  expect_forecasts_come_true(game_with_detour(world, order_count, detour + switching(switches)))
 }
 
 fn expect_forecasts_come_true(start: Game) {
@@ -45,7 +45,7 @@ test "the years of food that are promised for a waking are the years that it las
   switches: [Switches; 9],
   count: u8,
 ) {
-  var played = game_after(world, order_count, detour + switching(switches))
+  var played = game_with_detour(world, order_count, detour + switching(switches))
   fed_for = years_of_food(played.colony, played.estate, woken: count) else horizon + 1
   _ = played.apply(:wake(count))
   for year in 1..=min(fed_for, horizon) + 1 {
@@ -57,7 +57,7 @@ test "the years of food that are promised for a waking are the years that it las
 
 test "keeping the dust up is forecast as topping it up each year" {
   start = game_during("+2m4")
-  played = game.replay(:hibernia, orders_in("+2m4 +5d4\n" + "+1d4\n".repeat(3)))
+  played = game_after("+2m4 +5d4\n" + "+1d4\n".repeat(3))
   expect as_it_stands(with_dust_kept_up(start, :equator), 4)[4] == played.estate.bands
 }
 
@@ -74,7 +74,7 @@ test "a forecast runs on past the end of a game, whether it's won, lost or out o
     ("+k0 w108\n.", game.Outcome.all_asleep),
     (quiet_until(40) + "\n+k0", game.Outcome.out_of_time),
   )
-  played = game.replay(:hibernia, orders_in(plan))
+  played = game_after(plan)
   expect played.outcome() == some(outcome)
   expect as_it_stands(Prospect(played), horizon)[1..].all(bands => bands[0].aid.dust == 4)
 }
@@ -88,14 +88,14 @@ test "an outlook gives the first year of each crossing" {
 }
 
 test "a hundredth of a degree either side of the tipping point decides a band's fate" {
-  point = tipping_point(with_equator_at(-3000), 4) else panic("the equator has one")
+  point = tipping_point(bands_with_equator_at(-3000), 4) else panic("the equator has one")
   expect -500 < point < 0
-  expect track(unaided(with_equator_at(point)), 4)[century] > 0
-  expect track(unaided(with_equator_at(point - 1)), 4)[century] < 0
+  expect track(unaided(bands_with_equator_at(point)), 4)[century] > 0
+  expect track(unaided(bands_with_equator_at(point - 1)), 4)[century] < 0
 }
 
 test "the plains have a tipping point only once their tropic has thawed" {
-  var bands = with_equator_at(1000)
+  var bands = bands_with_equator_at(1000)
   expect tipping_point(bands, 2) is none
   bands[3].temperature = 1000
   expect tipping_point(bands, 2) is not none
@@ -113,13 +113,13 @@ test "a flooded band that holds unaided has a tipping point, though it's above t
     +1g2
     +4m3 +1g3 +1d3
     """
-  bands = game.replay(:hibernia, orders_in(first_years(:hibernia, 10) + "\n" + plan)).estate.bands
+  bands = game_after(first_years(:hibernia, 10) + "\n" + plan).estate.bands
   expect bands[2].temperature == 3016 and holds_unaided(bands)[2]
   expect tipping_point(bands, 2) is some(2201..=3016)
 }
 
 test "a band that's thawed only by its aid doesn't hold" {
-  var bands = with_equator_at(0)
+  var bands = bands_with_equator_at(0)
   bands[1] = Band { ..bands[1], temperature: 1500, aid: climate.Aid { mirrors: 6 } }
   expect holds_unaided(bands) == [false, false, false, false, true, false, false, false, false]
 }
@@ -138,7 +138,8 @@ test "food is enough to the end just when nobody will go hungry, from year 31" (
   detour: List<Order>,
   count: u8,
 ) {
-  var played = game.replay(:hibernia, orders_in(quiet_until(year)) + detour)
+  var played = game_after(quiet_until(year))
+  for order in detour { _ = played.apply(order) }
   if played.outcome() is not none { return }
   (told, now) = (supply(played, woken: count), played.year())
   _ = played.apply(:wake(count))

@@ -1,5 +1,5 @@
 import ./farming
-import ./helpers { first_years, game_during, orders_in, quiet_until, winning_plan }
+import ./helpers { first_years, game_after, game_during, orders_in, quiet_until, winning_plan }
 
 fn after_years(start: Game, years: Int) -> Game {
   var game = copy start
@@ -66,8 +66,7 @@ test "a short harvest starts the count of full ones again" {
 }
 
 fn conditions_after(plan: Str) -> List<farming.Condition> {
-  game = replay(:hibernia, orders_in(plan))
-  game.estate.bands.map(band => farming.condition(band.temperature))
+  game_after(plan).estate.bands.map(band => farming.condition(band.temperature))
 }
 
 test "the first budget thaws one band, and nothing if it's spread over three" {
@@ -152,7 +151,7 @@ test "standing orders that are short of credits sell no rations" {
 }
 
 test "a game that's won or out of time refuses a sale" {
-  var game = replay(:hibernia, orders_in(each(first_years(:hibernia, 23), quiet_until(41))))
+  var game = game_after(each(first_years(:hibernia, 23), quiet_until(41)))
   expect game.outcome() is not none and game.colony.food > 0
   expect not game.apply(:sell_rations)
 }

@@ -4,6 +4,7 @@
 // "-h4" switches off Hold at 12°. "r3" makes three sales of rations.
 import json { Json }
 import test_tabs { BrowserTab, css }
+import ./climate { Band }
 import ./estate { Item, Standing, Switches }
 import ./game { Game, Order }
 import ./worlds { Latitude, World }
@@ -37,6 +38,11 @@ fn orders_in_word(word: Str) -> List<Order> {
   )
 }
 
+// The game once each of a plan's years has been ended.
+pub fn game_after(plan: Str, world: World = :hibernia) -> Game {
+  game.replay(world, orders_in(plan))
+}
+
 // The game after a plan's last line, before that year is ended.
 pub fn game_during(plan: Str, world: World = :hibernia) -> Game {
   orders = orders_in(plan)
@@ -44,7 +50,7 @@ pub fn game_during(plan: Str, world: World = :hibernia) -> Game {
 }
 
 // A game that follows a winning plan, even to the middle of a year, and then goes its own way.
-pub fn game_after(world: World, order_count: u8, detour: [Order]) -> Game {
+pub fn game_with_detour(world: World, order_count: u8, detour: [Order]) -> Game {
   orders = orders_in(winning_plan(world))
   game.replay(world, orders[..min(Int(order_count), orders.size)] + detour)
 }
@@ -55,6 +61,13 @@ pub fn switching(switches: [Switches]) -> List<Order> {
     Order.switch(:keep_dusted, at, switches[Int(at)].keep_dusted),
     Order.switch(:hold, at, switches[Int(at)].hold),
   ])
+}
+
+// The bands after a hundred years in which nothing is added or taken away.
+pub fn after_a_century(start: [Band]) -> List<Band> {
+  var bands: List<Band> = start
+  for _ in 0..100 { bands = climate.after_a_year(bands) }
+  bands
 }
 
 // A game as the browser keeps it.

@@ -1,9 +1,9 @@
 import ./game { Order }
-import ./helpers { game_after, game_during, orders_in }
+import ./helpers { game_after, game_during, game_with_detour }
 import ./worlds { World }
 
 test "each line is the chosen band's own, and starts from this year" {
-  shown = Plot(game.replay(:hibernia, orders_in("+2m4 +5d4\n+1d4")), :equator)
+  shown = Plot(game_after("+2m4 +5d4\n+1d4"), :equator)
   expect (shown.first_year(), shown.past) == (1, [-3118, -2028, -1374])
   expect shown.as_it_stands[..4] == [-1374, -1152, -1188, -1381]
   expect (shown.unaided else [])[..4] == [-1374, -2066, -2474, -2719]
@@ -27,7 +27,7 @@ test "no line, warning or tipping point falls off the chart" (
   detour: List<Order>,
   at: Latitude,
 ) {
-  shown = Plot(game_after(world, order_count, detour), at)
+  shown = Plot(game_with_detour(world, order_count, detour), at)
   frame = shown.frame(400.0, 200.0)
   lines =
     shown.past + shown.as_it_stands + (shown.with_dust_kept_up else []) + (shown.unaided else [])

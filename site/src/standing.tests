@@ -1,6 +1,6 @@
 import ./estate { Item, Switches }
 import ./game { Game, Order }
-import ./helpers { first_years, game_after, game_during, quiet_until, switching }
+import ./helpers { first_years, game_during, game_with_detour, quiet_until, switching }
 import ./worlds { World }
 
 // What the Equator and the two Tropics have, from north to south.
@@ -117,8 +117,8 @@ test "years that end with standing orders go just as they would with the chores 
   switches: [Switches; 9],
 ) {
   all_off = switching([Switches {}; 9])
-  var automatic = game_after(world, order_count, detour + switching(switches))
-  var by_hand = game_after(world, order_count, detour + all_off)
+  var automatic = game_with_detour(world, order_count, detour + switching(switches))
+  var by_hand = game_with_detour(world, order_count, detour + all_off)
   while automatic.outcome() is none {
     do_chores(edit by_hand, switches)
     expect automatic.apply(:end_year) and by_hand.apply(:end_year)

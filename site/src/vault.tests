@@ -1,6 +1,6 @@
 import test_tabs { BrowserTab, css }
 import ./helpers {
-  first_years, nearly_won_until, open_game, orders_in, quiet_until, rations_and_credits,
+  first_years, game_after, nearly_won_until, open_game, quiet_until, rations_and_credits,
 }
 
 with test_tabs
@@ -95,7 +95,7 @@ test "the note by Wake raises no alarm over food that lasts just to the end" {
 test "in each of the last years, and after them, the rations warn only of a hunger that comes" {
   set_time_limit(240s)
   plan = quiet_until(36) + each("\nw60\n.\n.\n.\n.", "\nw70\n.\n.\n.\n.", "\nw130 +6m4\n.\n.")
-  past = game.replay(:hibernia, orders_in(plan)).past
+  past = game_after(plan).past
   first_hungry = past.find_where(year => year.unfed > 0)
   tab = open_game(plan: plan.lines()[..36].join("\n"))
   for years_over in 36..=past.size {

@@ -1,10 +1,5 @@
 import ./farming
-
-fn after_a_century(start: [Band]) -> List<Band> {
-  var bands: List<Band> = start
-  for _ in 0..100 { bands = climate.after_a_year(bands) }
-  bands
-}
+import ./helpers { after_a_century }
 
 test "every world starts deep frozen, and at rest" {
   dawn = each(World.all).bands_at_dawn()
