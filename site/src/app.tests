@@ -1,5 +1,6 @@
 import test_tabs { css, open_tab, wait }
-import ./helpers { first_years, open_game }
+import ./helpers { first_years }
+import ./page_helpers { census, open_game }
 
 with test_tabs
 
@@ -92,22 +93,20 @@ test "two tabs share one game, and can't both spend the same rations" {
   expect second.attribute("Sleepers to wake", "max") == "8"
   second.click("Wake 1")
   wait(1s)
-  for tab in [first, second] {
-    expect tab.texts(css("#census")) == ["113 awake + 187 asleep = 300"]
-  }
+  for tab in [first, second] { expect census(tab) == "113 awake + 187 asleep = 300" }
 }
 
 test "a saved game that's damaged or forged can't break the rules" {
   set_time_limit(120s)
   tab = open_game()
   forged = `{"world":"thule","orders":[{"wake":200},{"wake":-5},{"add":["farm","north_plains"]},{"wake":3}]}`
-  for (saved, census) in [
+  for (saved, counted) in [
     ("\{oops", "12 awake + 288 asleep = 300"),
     (forged, "15 awake + 225 asleep = 240"),
   ] {
     tab.store(:local, "cold-planet.campaign", saved)
     tab.reload()
-    expect tab.texts(css("#census")) == [census]
+    expect census(tab) == counted
     expect tab.texts(css("#harvest dd"))[0] == "0"
   }
 }
@@ -129,7 +128,7 @@ test "random clicks never break the page or lose a colonist" {
   for _ in 0..4 {
     tab.run_random_steps(10)
     [awake, "awake", "+", asleep, "asleep", "=", all] =
-      tab.texts(css("#census"))[0].words().list() else panic("no census")
+      census(tab).words().list() else panic("no census")
     expect (awake.to_int() else 0) + (asleep.to_int() else 0) == all.to_int()
   }
 }

@@ -1,5 +1,6 @@
 import test_tabs { css }
-import ./helpers { first_years, open_game }
+import ./helpers { first_years }
+import ./page_helpers { open_game }
 
 with test_tabs
 

@@ -1,5 +1,6 @@
 import test_tabs { BrowserTab, css, wait }
-import ./helpers { first_years, open_game, quiet_until }
+import ./helpers { first_years, quiet_until }
+import ./page_helpers { open_game }
 import ./worlds { Latitude }
 
 with test_tabs

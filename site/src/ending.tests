@@ -1,5 +1,6 @@
 import test_tabs { BrowserTab, css }
-import ./helpers { first_years, open_game, quiet_until }
+import ./helpers { first_years, quiet_until }
+import ./page_helpers { census, open_game }
 
 with test_tabs
 
@@ -14,7 +15,7 @@ test "a win is announced, kept as a record, and followed by another world" {
   tab.click("Choose a world")
   tab.click(css("#world-thule"))
   expect tab.is_visible("Thule · Year 1 of 40")
-  expect tab.texts(css("#census")) == ["12 awake + 228 asleep = 240"]
+  expect census(tab) == "12 awake + 228 asleep = 240"
   expect tab.is_disabled("Undo")
 
   tab.reload()
@@ -28,7 +29,7 @@ test "a lost game takes no more orders, but can be wound back and lost again" {
   tab = open_game(plan: "w108\n.")
   expect tab.is_visible("The last worker has gone back to sleep")
   tab.click("Look at the planet")
-  expect tab.texts(css("#census")) == ["0 awake + 300 asleep = 300"]
+  expect census(tab) == "0 awake + 300 asleep = 300"
   expect tab.is_disabled("Spread for 6")
     and tab.is_disabled("Wake")
     and not tab.is_visible("End year")

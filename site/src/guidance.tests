@@ -1,5 +1,6 @@
 import test_tabs { BrowserTab, css }
-import ./helpers { first_years, nearly_won_until, open_game, quiet_until }
+import ./helpers { first_years, nearly_won_until, quiet_until }
+import ./page_helpers { advice_text, census, open_game, rations, urgent_advice }
 
 with test_tabs
 
@@ -7,7 +8,7 @@ test "a warning leads to its band, and the goals show how far the colony has com
   set_time_limit(120s)
   tab = open_game(plan: first_years(:hibernia, 13))
   expect tab.texts(css(".goals .met")) == ["A band holds unaided (done)", "First harvest (done)"]
-  expect tab.texts(css(".urgent p")) == ["The North Tropic will flood in 2 years. Park a mirror."]
+  expect urgent_advice(tab) == "The North Tropic will flood in 2 years. Park a mirror."
   tab.click("Show me")
   expect tab.texts(css("#band-name")) == ["North Tropic"]
   expect not tab.is_visible("Show me")
@@ -16,19 +17,18 @@ test "a warning leads to its band, and the goals show how far the colony has com
 test "a colony with no rations is told so, and its flood is left to the list" {
   set_time_limit(120s)
   tab = open_game(world: :ember, plan: "+2m4 +5d4 w18\n+1d4 +2g4\n+1d4 +2g4\n.")
-  expect tab.texts(css("#census .awake")) == ["30"] and tab.texts(css("#food dd"))[0] == "0"
-  expect tab.texts(css(".urgent p"))
-    == ["There's no food left. Ending this year loses the game, so go back a year or more."]
+  expect census(tab) == "30 awake + 290 asleep = 320" and rations(tab) == "0"
+  expect urgent_advice(tab)
+    == "There's no food left. Ending this year loses the game, so go back a year or more."
   expect tab.texts(css("#band-equator .outlook")) == ["Floods this year"]
 }
 
 test "a warning that follows the hunger still leads to its band" {
   set_time_limit(120s)
   tab = open_game(world: :ember, plan: "+2m4 +5d4 w16\n+1d4 +2g4\n+1d4 +2g4\n.")
-  expect tab.texts(css("#census .awake")) == ["28"] and tab.texts(css("#food dd"))[0] == "8"
-  expect tab.texts(css(".urgent p")) == [
-    "There's no food for 20 of the workers. They'll go back to sleep, and nobody will earn this year. The Equator will flood this year. Park a mirror.",
-  ]
+  expect census(tab) == "28 awake + 292 asleep = 320" and rations(tab) == "8"
+  expect urgent_advice(tab)
+    == "There's no food for 20 of the workers. They'll go back to sleep, and nobody will earn this year. The Equator will flood this year. Park a mirror."
   tab.click(css("#band-north_cap"))
   tab.click("Show me")
   expect tab.texts(css("#band-name")) == ["Equator"]
@@ -37,12 +37,11 @@ test "a warning that follows the hunger still leads to its band" {
 test "the page says that too few years are left in years 39 and 40, and not in 38" {
   set_time_limit(120s)
   tab = open_game(plan: quiet_until(38))
-  expect tab.texts(css("#advice"))
-    == ["The farms can feed 10 more. Wake them, and they'll earn their keep."]
+  expect advice_text(tab) == "The farms can feed 10 more. Wake them, and they'll earn their keep."
   for year in [39, 40] {
     tab.click("End year")
     expect tab.is_visible("Hibernia · Year {year} of 40")
-    expect tab.texts(css("#advice")) == ["Too few years are left to win. Go back, or start again."]
+    expect advice_text(tab) == "Too few years are left to win. Go back, or start again."
   }
 }
 
@@ -75,8 +74,8 @@ fn open_with_two_warnings() -> BrowserTab {
   tab.press("w")
   tab.press("h")
   while not tab.is_visible("Short this year") { tab.press("r") }
-  expect tab.has_text(css("#advice"), "There's no food for")
-    and tab.has_text(css("#advice"), "all but the held mirrors")
+  expect advice_text(tab).contains("There's no food for")
+    and advice_text(tab).contains("all but the held mirrors")
     and tab.is_visible("Show me")
   tab
 }
@@ -109,8 +108,8 @@ test "in half a screen, all of a warning shows with End year, even when it's scr
   tab = open_game()
   tab.resize(width, height)
   for _ in 0..12 { tab.press("r") }
-  expect tab.texts(css("#advice"))
-    == ["There's no food left. Ending this year loses the game, so undo the sale."]
+  expect advice_text(tab)
+    == "There's no food left. Ending this year loses the game, so undo the sale."
   for is_scrolled in [false, true] {
     if is_scrolled { tab.focus(css("#greenhouse .add")) }
     (text, bar) = (tab.bounding_box(css("#advice")), tab.bounding_box(css(".vault")))

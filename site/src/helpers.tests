@@ -2,8 +2,6 @@
 // 4, which is the equator, and "-1g3" removes a greenhouse from band 3. Dust is "d", a farm is "f",
 // "w6" wakes six sleepers, and "." does nothing. "+k4" switches on Keep dusted for band 4, and
 // "-h4" switches off Hold at 12°. "r3" makes three sales of rations.
-import json { Json }
-import test_tabs { BrowserTab, css }
 import ./climate { Band }
 import ./estate { Item, Standing, Switches }
 import ./game { Game, Order }
@@ -68,30 +66,6 @@ pub fn after_a_century(start: [Band]) -> List<Band> {
   var bands: List<Band> = start
   for _ in 0..100 { bands = climate.after_a_year(bands) }
   bands
-}
-
-// A game as the browser keeps it.
-pub data SavedGame { world: World, orders: List<Order> }
-pub SavedGame is Json
-
-// Opens the page on a saved game. The globe is held still, which saves drawing it.
-pub fn open_game(world: World = :hibernia, plan: Str = "") -> BrowserTab {
-  tab = test_tabs.open_blank_tab()
-  tab.set_reduced_motion(true)
-  tab.set_frame_rate(10)
-  tab.visit("/")
-  tab.store(:local, "cold-planet.campaign", json.encode(SavedGame {
-    world,
-    orders: orders_in(plan),
-  }))
-
-  tab.store(:local, "cold-planet.briefed", "true")
-  tab.reload()
-  tab
-}
-
-pub fn rations_and_credits(tab: BrowserTab) -> (Text, Text) {
-  (tab.texts(css("#food dd"))[0], tab.texts(css("#credits dd"))[0])
 }
 
 pub fn first_years(world: World, years: Size) -> Text {

@@ -1,5 +1,5 @@
 import test_tabs { css }
-import ./helpers { open_game }
+import ./page_helpers { credits, open_game, rations }
 
 with test_tabs
 
@@ -9,7 +9,7 @@ test "a year can be played from the keyboard" {
   for key in ["w", "d", "d", "m", "g", "g", "shift+g", "f", "e"] { tab.press(key) }
   expect tab.texts(css("#band-north_tropic .holdings > span"))
     == ["1 dust", "1 mirror", "1 greenhouse"]
-  expect tab.texts(css("#credits dd"))[0] == "{120 - 12 - 40 - 48 + 12 + 24}"
+  expect credits(tab) == "{120 - 12 - 40 - 48 + 12 + 24}"
 
   tab.press("ctrl+z")
   expect tab.is_visible("Hibernia · Year 1 of 40")
@@ -60,5 +60,5 @@ test "R sells rations, but not behind a dialog, and Help explains it" {
   tab.click("Keys")
   expect tab.is_visible("Sell rations")
   tab.press("escape")
-  expect tab.texts(css("#food dd"))[0] == "110"
+  expect rations(tab) == "110"
 }

@@ -2,7 +2,10 @@
 // just what the player asked for.
 import json
 import test_tabs { BrowserTab, css, open_tab, wait }
-import ./helpers { SavedGame, first_years, open_game, orders_in, rations_and_credits }
+import ./helpers { first_years, orders_in }
+import ./page_helpers {
+  SavedGame, advice_text, census, credits, open_game, open_saved_text, rations_and_credits, stores,
+}
 
 with test_tabs
 
@@ -58,13 +61,6 @@ test "ending a year saves that order alone, in every year up to the last" {
 
 const notice = "Your saved game couldn't be read. Playing will replace it."
 
-fn open_saved_text(text: Str) -> BrowserTab {
-  tab = open_game()
-  tab.store(:local, "cold-planet.campaign", text)
-  tab.reload()
-  tab
-}
-
 test "a save that can't be read is kept, with a notice, until the player gives an order" {
   set_time_limit(120s)
   tab = open_saved_text("garbage")
@@ -119,9 +115,9 @@ test "any order or choice of world replaces an unreadable save, and takes the no
 
   wait(1s)
   expect not tab.is_visible(notice) and not other.is_visible(notice)
-  shown = tab.texts(css("#year, #census"))
+  shown = (tab.texts(css("#year")), census(tab))
   tab.reload()
-  expect not tab.is_visible(notice) and tab.texts(css("#year, #census")) == shown
+  expect not tab.is_visible(notice) and (tab.texts(css("#year")), census(tab)) == shown
 }
 
 test "an order ends the notice, even when there's no room to save it" {
@@ -150,8 +146,9 @@ const earlier_save = `{"world":"ember","orders":[{"add":["mirror","equator"]},{"
 test "a game that an earlier version saved opens as it was left, with its records and its Undo" {
   set_time_limit(120s)
   tab = open_saved_text(earlier_save)
-  expect tab.texts(css("#year, #census")) == ["Ember · Year 3 of 40", "20 awake + 300 asleep = 320"]
-  expect tab.texts(css(".stores dd"))[..3] == ["128", "+40 a year", "84"]
+  expect tab.texts(css("#year")) == ["Ember · Year 3 of 40"]
+  expect census(tab) == "20 awake + 300 asleep = 320"
+  expect stores(tab)[..3] == ["128", "+40 a year", "84"]
   expect tab.stored(:local, "cold-planet.campaign") == earlier_save and not tab.is_visible(notice)
   expect not tab.is_checked("Keep dusted") and not tab.is_checked("Hold at 12°")
   expect tab.count(css(".band .standing")) == 0
@@ -170,7 +167,7 @@ test "a saved game with standing orders opens with what they did" {
   tab = open_saved_text(save_with_switches)
   expect tab.texts(css(".band:has(.standing) :is(.name, .standing)"))
     == ["North Tropic", "1 mirror, Hold at 12°", "Equator", "4 dust, Keep dusted"]
-  expect tab.texts(css("#credits dd"))[0] == "{120 - 40 - 30 + 24}"
+  expect credits(tab) == "{120 - 40 - 30 + 24}"
 }
 
 test "two tabs that both end a year each pay for that year's dust, and see the other's switches" {
@@ -184,7 +181,7 @@ test "two tabs that both end a year each pay for that year's dust, and see the o
   wait(1s)
   for tab in [first, second] {
     expect tab.is_checked("Keep dusted") and tab.is_checked("Hold at 12°")
-    expect tab.texts(css("#credits dd"))[0] == "{120 - 30 - 6 + 48}"
+    expect credits(tab) == "{120 - 30 - 6 + 48}"
   }
 }
 
@@ -210,7 +207,7 @@ test "a saved game with sales opens with what they brought, and with the advice 
   set_time_limit(120s)
   tab = open_saved_text(save_with_sales)
   expect rations_and_credits(tab) == ("0", "{120 + 2 * 108 + 12}")
-  expect tab.texts(css("#advice"))[0].ends_with("so undo the sale.")
+  expect advice_text(tab).ends_with("so undo the sale.")
 }
 
 test "two tabs can't both sell the last rations" {
@@ -232,11 +229,11 @@ const save_with_starving_sale =
 test "a saved game with a sale that starved the woken opens without it" {
   set_time_limit(120s)
   tab = open_saved_text(save_with_starving_sale)
-  expect tab.texts(css("#year, #census"))
-    == ["Hibernia · Year 2 of 40", "120 awake + 180 asleep = 300"]
+  expect tab.texts(css("#year")) == ["Hibernia · Year 2 of 40"]
+  expect census(tab) == "120 awake + 180 asleep = 300"
   expect rations_and_credits(tab) == ("0", "360") and not tab.is_visible(notice)
   for _ in 0..3 { tab.click("Undo") }
-  expect tab.texts(css("#census")) == ["12 awake + 288 asleep = 300"] and tab.is_disabled("Undo")
+  expect census(tab) == "12 awake + 288 asleep = 300" and tab.is_disabled("Undo")
 }
 
 // The sale paid for the only farm, with which the game went on to year 17.

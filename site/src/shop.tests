@@ -1,5 +1,6 @@
 import test_tabs { BrowserTab, css }
-import ./helpers { first_years, open_game }
+import ./helpers { first_years }
+import ./page_helpers { credits, open_game }
 
 with test_tabs
 
@@ -42,7 +43,7 @@ test "Keep dusted changes the forecasts at once, and one Undo takes back its yea
     == "Temperature chart. It's −31.2° now, and −25.9° in 10 years."
 
   tab.click("Keep dusted")
-  expect tab.texts(css("#dust .count, #credits dd:not(.note)")) == ["0/5", "35"]
+  expect tab.texts(css("#dust .count")) == ["0/5"] and credits(tab) == "35"
   expect tab.texts(css("#band-equator .outlook")) == ["Thaws in 6 years"]
     and not tab.is_visible("Dust kept up")
   expect tab.attribute(css("#chart"), "aria-label")
@@ -53,11 +54,11 @@ test "Keep dusted changes the forecasts at once, and one Undo takes back its yea
   expect tab.texts(css("#reading")) == ["−31.2° up 10.9° this year"]
 
   tab.click("End year")
-  expect tab.texts(css("#reading strong, #dust .count, #credits dd:not(.note)"))
-    == ["−20.3°", "4/5", "29"]
+  expect tab.texts(css("#reading strong, #dust .count")) == ["−20.3°", "4/5"]
+    and credits(tab) == "29"
   tab.click("Undo")
   expect tab.is_visible("Hibernia · Year 1 of 40") and switches(tab) == (true, false)
-  expect tab.texts(css("#dust .count, #credits dd:not(.note)")) == ["0/5", "35"]
+  expect tab.texts(css("#dust .count")) == ["0/5"] and credits(tab) == "35"
   tab.click("Undo")
   expect switches(tab) == (false, false)
 }
@@ -65,8 +66,8 @@ test "Keep dusted changes the forecasts at once, and one Undo takes back its yea
 test "Hold at 12° raises the next harvest before it has moved a mirror" {
   set_time_limit(120s)
   tab = open_game(plan: "+2m4 +k4" + "\n.".repeat(5))
-  expect tab.texts(css("#reading strong, #dust .count, #credits dd:not(.note)"))
-    == ["3.0°", "4/5", "119"]
+  expect tab.texts(css("#reading strong, #dust .count")) == ["3.0°", "4/5"]
+    and credits(tab) == "119"
   for key in ["f", "f", "f", "shift+m", "shift+m"] { tab.press(key) }
   expect tab.texts(css("#harvest dd"))[0] == "18"
     and tab.is_visible("Each will grow 6 rations this year.")

@@ -1,18 +1,16 @@
 import test_tabs { BrowserTab, css }
-import ./helpers {
-  first_years, game_after, nearly_won_until, open_game, quiet_until, rations_and_credits,
+import ./helpers { first_years, game_after, nearly_won_until, quiet_until }
+import ./page_helpers {
+  advice_text, bill, census, credits, food_note, open_game, rations, rations_and_credits, stores,
 }
 
 with test_tabs
-
-fn census(tab: BrowserTab) -> Text { tab.texts(css("#census")).join("") }
 
 test "waking people raises the pay and shortens the food, as the note says it will" {
   set_time_limit(120s)
   tab = open_game()
   expect census(tab) == "12 awake + 288 asleep = 300"
-  expect tab.texts(css(".stores dd"))
-    == ["120", "+24 a year", "120", "Enough for 10 years", "0", "12 to feed"]
+  expect stores(tab) == ["120", "+24 a year", "120", "Enough for 10 years", "0", "12 to feed"]
   expect tab.attribute("Sleepers to wake", "max") == "108"
 
   tab.type("Sleepers to wake", "28")
@@ -24,8 +22,7 @@ test "waking people raises the pay and shortens the food, as the note says it wi
   // A second click doesn't wake another 28.
   expect tab.is_visible("Wake 1")
   tab.click("End year")
-  expect tab.texts(css(".stores dd"))
-    == ["200", "+80 a year", "80", "Enough for 2 years", "0", "40 to feed"]
+  expect stores(tab) == ["200", "+80 a year", "80", "Enough for 2 years", "0", "40 to feed"]
 }
 
 test "nobody is woken without food, and the unfed go back to sleep" {
@@ -36,7 +33,7 @@ test "nobody is woken without food, and the unfed go back to sleep" {
   expect tab.is_visible("Short this year") and tab.is_visible("No pay this year")
   tab.click("End year")
   expect census(tab) == "50 awake + 250 asleep = 300"
-  expect tab.texts(css("#credits dd"))[0] == "260"
+  expect credits(tab) == "260"
 }
 
 test "the slider starts at as many as the harvest can feed" {
@@ -53,10 +50,8 @@ test "a colony that ran out of food isn't told that it has plenty" {
   set_time_limit(120s)
   tab = open_game(plan: "w108\n.")
   tab.click("Look at the planet")
-  expect tab.texts(css("#food dd")) == ["0", "Short this year"]
+  expect rations(tab) == "0" and food_note(tab) == "Short this year"
 }
-
-fn food_note(tab: BrowserTab) -> Text { tab.texts(css("#food .note")).join("") }
 
 test "from year 31, food that will last through year 40 is enough to the end" {
   set_time_limit(120s)
@@ -67,7 +62,7 @@ test "from year 31, food that will last through year 40 is enough to the end" {
 
   for _ in 31..36 { tab.click("End year") }
   expect census(tab) == "30 awake + 270 asleep = 300"
-  expect tab.texts(css(".stores dd"))[2..] == ["320", "Enough to the end", "40", "30 to feed"]
+  expect stores(tab)[2..] == ["320", "Enough to the end", "40", "30 to feed"]
   for (count, lasts) in [(60, "to the end"), (70, "for 4 years")] {
     tab.type("Sleepers to wake", "{count}")
     expect tab.texts(css("#wake-note"))
@@ -112,11 +107,6 @@ test "in each of the last years, and after them, the rations warn only of a hung
   }
 }
 
-// The bill, and whether it's an alarm.
-fn bill(tab: BrowserTab) -> (Text, Bool) {
-  (tab.texts(css("#bill")).join(""), tab.count(css("#bill.alarm")) == 1)
-}
-
 test "the cost of the standing orders is shown while they want dust" {
   set_time_limit(120s)
   tab = open_game()
@@ -149,7 +139,7 @@ test "a bill that the credits won't stretch to is an alarm" {
   expect bill(tab) == ("Standing orders: 48 of 90 credits", true)
   tab.click("End year")
   expect bill(tab) == ("Standing orders: 24 of 54 credits", true)
-  expect tab.texts(css("#credits dd"))[0] == "24"
+  expect credits(tab) == "24"
 }
 
 test "a game that's over has no bill" {
@@ -236,11 +226,11 @@ test "a player may sell the workers' own rations, and they then go hungry" {
   for _ in 0..10 { tab.click("Sell 10") }
   expect rations_and_credits(tab) == ("8", "244") and food_note(tab) == "Short this year"
   expect tab.texts(css("#sell")) == ["Sell 8"]
-  expect tab.texts(css("#advice"))[0].starts_with("There's no food for 4 of the workers.")
+  expect advice_text(tab).starts_with("There's no food for 4 of the workers.")
   tab.click("End year")
   expect census(tab) == "8 awake + 292 asleep = 300" and rations_and_credits(tab) == ("0", "244")
-  expect tab.texts(css("#advice"))
-    == ["There's no food left. Ending this year loses the game, so go back a year or more."]
+  expect advice_text(tab)
+    == "There's no food left. Ending this year loses the game, so go back a year or more."
 }
 
 test "with no rations left, Sell is disabled and R leaves nothing to undo" {
@@ -248,8 +238,8 @@ test "with no rations left, Sell is disabled and R leaves nothing to undo" {
   tab = open_game(plan: ".")
   for _ in 0..11 { tab.click(css("#sell")) }
   expect rations_and_credits(tab) == ("0", "252") and tab.is_disabled("Sell 0")
-  expect tab.texts(css("#advice"))
-    == ["There's no food left. Ending this year loses the game, so undo the sale."]
+  expect advice_text(tab)
+    == "There's no food left. Ending this year loses the game, so undo the sale."
   tab.press("r")
   expect rations_and_credits(tab) == ("0", "252")
 
@@ -271,7 +261,7 @@ test "nothing is sold once the game is won" {
 test "Sell is beside the rations at any width, and covers no figure" {
   set_time_limit(120s)
   tab = open_game(plan: nearly_won_until(40))
-  expect rations_and_credits(tab).0.starts_with("1,")
+  expect rations(tab).starts_with("1,")
   for (width, height) in [(320, 640), (390, 800), (900, 700), (1001, 660), (1920, 1080)] {
     tab.resize(width, height)
     (button, figure) = (tab.bounding_box("Sell 10"), tab.bounding_boxes(css("#food dd"))[0])
