@@ -1,7 +1,5 @@
 import ./estate { Item, Standing, Switches }
-import ./helpers {
-  first_years, game_after, game_during, game_with_detour, nearly_won_until, quiet_until, switching,
-}
+import ./helpers { first_years, game_after, game_during, game_with_detour, nearly_won_until, quiet_until, switching }
 import ./worlds { World }
 
 // The advice after a plan's last line, before that year is ended.

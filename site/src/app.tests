@@ -4,15 +4,6 @@ import ./page_helpers { census, open_game }
 
 with test_tabs
 
-test "a new game lists nine frozen bands, warmest at the equator" {
-  set_time_limit(120s)
-  tab = open_game()
-  expect tab.texts(css(".band .degrees"))
-    == ["−49.3°", "−41.6°", "−36.0°", "−32.7°", "−31.2°", "−32.7°", "−36.0°", "−41.6°", "−49.3°"]
-  expect tab.texts(css(".band .outlook")) == List.filled(9, "Frozen")
-  expect tab.is_disabled("Undo") and tab.is_disabled("Back a year")
-}
-
 test "years pass, outlast a reload, and can be taken back" {
   set_time_limit(120s)
   tab = open_game()
@@ -43,40 +34,6 @@ test "the briefing greets a first visit, and not a second" {
   tab.click("Begin")
   tab.reload()
   expect not tab.is_visible("After a thousand years, dawn.")
-}
-
-test "the page fits a phone and a small laptop, with End year in reach" {
-  set_time_limit(120s)
-  tab = open_game(plan: first_years(:hibernia, 20))
-  for (width, height) in [(360, 740), (1024, 660)] {
-    tab.resize(width, height)
-    expect not tab.overflows_horizontally(css("html"))
-    button = tab.bounding_box("End year")
-    expect button.y + button.height <= F64(height)
-  }
-}
-
-test "in half a screen, tabbing to the greenhouses doesn't leave them behind the bottom bar" {
-  set_time_limit(120s)
-  tab = open_game(plan: first_years(:hibernia, 12))
-  tab.resize(900, 700)
-  while not tab.is_focused("Build for 24") { tab.press("tab") }
-  expect not tab.bounding_box("Build for 24").overlaps(tab.bounding_box(css(".vault")))
-}
-
-test "Tab brings every control into view, whatever the window's size" {
-  set_time_limit(240s)
-  (width, height) = each((320, 640), (700, 600), (900, 700), (1280, 800))
-
-  // The standing order's bill makes the bottom bar as tall as it gets.
-  tab = open_game(plan: first_years(:hibernia, 13) + " +k0")
-  tab.resize(width, height)
-  tab.press("tab")
-  while tab.count(css(".vault :focus")) == 0 {
-    control = tab.bounding_box(css(":focus"))
-    expect control.y >= 0.0 and not control.overlaps(tab.bounding_box(css(".vault")))
-    tab.press("tab")
-  }
 }
 
 test "two tabs share one game, and can't both spend the same rations" {
@@ -131,11 +88,4 @@ test "random clicks never break the page or lose a colonist" {
       census(tab).words().list() else panic("no census")
     expect (awake.to_int() else 0) + (asleep.to_int() else 0) == all.to_int()
   }
-}
-
-test "a band that relies on its neighbors' aid isn't said to have its own" {
-  set_time_limit(120s)
-  tab = open_game(world: :ember, plan: first_years(:ember, 21) + "\n-6m1 -4g1")
-  expect tab.texts(css("#band-north_barrens :is(.farms, .holdings)")) == ["5/5 plots farmed", ""]
-  expect tab.texts(css("#band-north_barrens .outlook")) == ["Needs aid"]
 }

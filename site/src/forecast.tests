@@ -1,8 +1,6 @@
 import ./estate { Switches }
 import ./game { Game, Order }
-import ./helpers {
-  first_years, game_after, game_during, game_with_detour, quiet_until, switching, winning_plan,
-}
+import ./helpers { first_years, game_after, game_during, game_with_detour, quiet_until, switching, winning_plan }
 import ./worlds { World }
 
 fn bands_with_equator_at(temperature: Temperature) -> List<Band> {

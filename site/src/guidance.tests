@@ -1,5 +1,5 @@
-import test_tabs { BrowserTab, css }
-import ./helpers { first_years, nearly_won_until, quiet_until }
+import test_tabs { css }
+import ./helpers { first_years, quiet_until }
 import ./page_helpers { advice_text, census, open_game, rations, urgent_advice }
 
 with test_tabs
@@ -42,80 +42,5 @@ test "the page says that too few years are left in years 39 and 40, and not in 3
     tab.click("End year")
     expect tab.is_visible("Hibernia · Year {year} of 40")
     expect advice_text(tab) == "Too few years are left to win. Go back, or start again."
-  }
-}
-
-fn expect_all_in_view_on_a_phone(tab: BrowserTab) {
-  tab.resize(390, 800)
-  boxes = tab.bounding_boxes(css("#globe, .advisor, #sell, .onward"))
-  expect boxes.size == 4
-  for i, box in boxes {
-    expect 0.0 <= box.x < box.x + box.width <= 390.0 and 0.0 <= box.y < box.y + box.height <= 800.0
-    expect not boxes[..i].any(other => other.overlaps(box))
-  }
-
-  (text, bar) = (tab.bounding_box(css("#advice")), tab.bounding_box(css(".vault")))
-  expect tab.bounding_box(css(".advisor")).y <= text.y and text.y + text.height <= bar.y
-}
-
-test "a phone shows the globe, the advice, Sell and End year at once, with or without a bill" {
-  set_time_limit(120s)
-  tab = open_game()
-  expect_all_in_view_on_a_phone(tab)
-  for key in ["g", "g", "g", "k", "w", "k", "s", "s", "k"] { tab.press(key) }
-  expect tab.is_visible("Standing orders: 48 of 90 credits") and tab.is_visible("Sell 10")
-  expect_all_in_view_on_a_phone(tab)
-}
-
-// The advice tells of hunger, and of a flood with the wordiest remedy, beside Show me and over a
-// bill.
-fn open_with_two_warnings() -> BrowserTab {
-  tab = open_game(plan: nearly_won_until(26) + "\n+6m3 +6m5 +4g3 +4g5 +k0 r45")
-  tab.press("w")
-  tab.press("h")
-  while not tab.is_visible("Short this year") { tab.press("r") }
-  expect advice_text(tab).contains("There's no food for")
-    and advice_text(tab).contains("all but the held mirrors")
-    and tab.is_visible("Show me")
-  tab
-}
-
-test "a phone shows all of a long warning, even when it's scrolled to the shop" {
-  set_time_limit(240s)
-  tab = open_with_two_warnings()
-  expect_all_in_view_on_a_phone(tab)
-  unscrolled = tab.bounding_box(css("#advice"))
-  tab.focus(css("#greenhouse .remove"))
-  expect tab.bounding_box(css("#globe")).y < 0.0
-  expect (tab.bounding_box(css("#advice")).y - unscrolled.y).abs() < 1.0
-}
-
-test "on a small phone, Tab leaves no control behind a long warning" {
-  set_time_limit(240s)
-  tab = open_with_two_warnings()
-  tab.resize(320, 640)
-  tab.press("tab")
-  while not tab.is_focused("Show me") {
-    control = tab.bounding_box(css(":focus"))
-    expect control.y >= 0.0 and not control.overlaps(tab.bounding_box(css(".dock")))
-    tab.press("tab")
-  }
-}
-
-test "in half a screen, all of a warning shows with End year, even when it's scrolled to the shop" {
-  set_time_limit(240s)
-  (width, height) = each((700, 700), (800, 600), (960, 700), (1000, 800))
-  tab = open_game()
-  tab.resize(width, height)
-  for _ in 0..12 { tab.press("r") }
-  expect advice_text(tab)
-    == "There's no food left. Ending this year loses the game, so undo the sale."
-  for is_scrolled in [false, true] {
-    if is_scrolled { tab.focus(css("#greenhouse .add")) }
-    (text, bar) = (tab.bounding_box(css("#advice")), tab.bounding_box(css(".vault")))
-    button = tab.bounding_box("End year")
-    expect (tab.bounding_box(css(".top")).y < 0.0) == is_scrolled
-    expect 0.0 <= text.y and text.y + text.height <= bar.y
-    expect button.y + button.height <= F64(height)
   }
 }

@@ -3,9 +3,7 @@
 import json
 import test_tabs { BrowserTab, css, open_tab, wait }
 import ./helpers { first_years, orders_in }
-import ./page_helpers {
-  SavedGame, advice_text, census, credits, open_game, open_saved_text, rations_and_credits, stores,
-}
+import ./page_helpers { SavedGame, advice_text, census, credits, open_game, open_saved_text, rations_and_credits, stores }
 
 with test_tabs
 

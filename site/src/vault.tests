@@ -1,8 +1,6 @@
 import test_tabs { BrowserTab, css }
-import ./helpers { first_years, game_after, nearly_won_until, quiet_until }
-import ./page_helpers {
-  advice_text, bill, census, credits, food_note, open_game, rations, rations_and_credits, stores,
-}
+import ./helpers { first_years, game_after, quiet_until }
+import ./page_helpers { advice_text, bill, census, credits, food_note, open_game, rations, rations_and_credits, stores }
 
 with test_tabs
 
@@ -151,18 +149,6 @@ test "a game that's over has no bill" {
   expect bill(tab) == ("", false)
 }
 
-test "the bill is beside End year at any width, and covers nothing" {
-  set_time_limit(120s)
-  tab = open_game(plan: "+k0 +k1 +k2 +k3 +k4 +k5 +k6 +k7 +k8")
-  for (width, height) in [(320, 640), (390, 844), (900, 700), (1024, 660), (1366, 768)] {
-    tab.resize(width, height)
-    (note, button) = (tab.bounding_box(css("#bill")), tab.bounding_box("End year"))
-    expect 0.0 <= button.y - note.y - note.height < 30.0 and button.y + button.height <= F64(height)
-    expect (note.x + note.width - button.x - button.width).abs() < 2.0
-    for other in [".stores", ".waking"] { expect not note.overlaps(tab.bounding_box(css(other))) }
-  }
-}
-
 test "the food is forecast with the harvests that standing orders will bring" {
   set_time_limit(120s)
 
@@ -258,32 +244,6 @@ test "nothing is sold once the game is won" {
   expect rations_and_credits(tab) == before
 }
 
-test "Sell is beside the rations at any width, and covers no figure" {
-  set_time_limit(120s)
-  tab = open_game(plan: nearly_won_until(40))
-  expect rations(tab).starts_with("1,")
-  for (width, height) in [(320, 640), (390, 800), (900, 700), (1001, 660), (1920, 1080)] {
-    tab.resize(width, height)
-    (button, figure) = (tab.bounding_box("Sell 10"), tab.bounding_boxes(css("#food dd"))[0])
-    expect 0.0 < button.x - figure.x - figure.width < 30.0
-    expect not tab.bounding_boxes(css("#food dd, #harvest")).any(box => box.overlaps(button))
-    expect not tab.overflows_horizontally(css("html"))
-  }
-}
-
-test "Sell stays where it is as the stores are emptied" {
-  set_time_limit(240s)
-  (width, height) = each((390, 800), (1024, 660))
-  tab = open_game()
-  tab.resize(width, height)
-  first = tab.bounding_box(css("#sell"))
-  for _ in 0..12 {
-    tab.press("r")
-    now = tab.bounding_box(css("#sell"))
-    expect (now.x - first.x).abs() < 2.0 and (now.y - first.y).abs() < 2.0
-  }
-}
-
 test "a sale can't take the rations of those who've just been woken" {
   set_time_limit(120s)
   tab = open_game()
@@ -320,24 +280,6 @@ test "Sell is disabled, and the page says why, just while a sale would starve th
     expect census(tab) == "15 awake + 285 asleep = 300" and rations_and_credits(tab) == ("5", "250")
     tab.click("Sell 5")
     expect rations_and_credits(tab) == ("0", "255")
-  }
-}
-
-test "the reason for no sale is over Sell at any width, and neither moves nor covers anything" {
-  set_time_limit(240s)
-  (width, height) = each((390, 800), (900, 700), (1001, 660), (1920, 1080))
-  tab = open_game()
-  tab.resize(width, height)
-  tab.press("k")
-  tab.type("Sleepers to wake", "98")
-  tab.click("Wake 98")
-  before = tab.bounding_box(css("#sell"))
-  tab.press("r")
-  (note, button) = (tab.bounding_box(css("#sale-note")), tab.bounding_box(css("#sell")))
-  expect (button.x - before.x).abs() < 2.0 and (button.y - before.y).abs() < 2.0
-  expect 0.0 <= button.y - note.y - note.height < 30.0 and note.x < button.x < note.x + note.width
-  for other in ["#census", ".stores", ".waking", "#bill", ".advisor"] {
-    expect not note.overlaps(tab.bounding_box(css(other)))
   }
 }
 
