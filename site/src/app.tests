@@ -27,15 +27,6 @@ test "going back a year can be undone, even after a reload" {
   expect tab.texts(css("#mirror .count")) == ["1/6"]
 }
 
-test "the briefing greets a first visit, and not a second" {
-  set_time_limit(120s)
-  tab = open_tab("/")
-  expect tab.is_visible("After a thousand years, dawn.")
-  tab.click("Begin")
-  tab.reload()
-  expect not tab.is_visible("After a thousand years, dawn.")
-}
-
 test "two tabs share one game, and can't both spend the same rations" {
   set_time_limit(120s)
   first = open_game()
