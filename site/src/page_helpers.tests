@@ -32,6 +32,8 @@ pub fn open_saved_text(text: Str) -> BrowserTab {
   tab
 }
 
+pub const unreadable_notice = "Your saved game couldn't be read. Playing will replace it."
+
 fn only_text(tab: BrowserTab, selector: Str) -> Text {
   texts = tab.texts(css(selector))
   expect texts.size == 1
