@@ -1,5 +1,7 @@
 import ./estate { Item, Standing, Switches }
-import ./helpers { first_years, game_after, game_during, game_with_detour, nearly_won_until, quiet_until, switching }
+import ./helpers {
+  first_years, game_after, game_during, game_with_detour, nearly_won_until, quiet_until, switching,
+}
 import ./worlds { World }
 
 // The advice after a plan's last line, before that year is ended.
@@ -325,6 +327,13 @@ test "the player is told to switch off a standing order that would work against 
   )
   told = advice_after(plan, world: :thule).text
   expect told.ends_with(". Switch off the other bands' standing orders first.") == has_rival
+}
+
+test "another band's hold is left out of the tip on dust, and comes up in the next" {
+  expect advice_after("+h4 +h3 +1d3", world: :thule).text
+    == "Keep the dust on the North Tropic at five loads, since one is buried each year. Switch on Keep dusted to have that done for you."
+  expect advice_after("+h4 +h3 +5d3", world: :thule).text
+    == "Add what warmth you can afford to the North Tropic, and end the year. Once it passes the tipping point, the melt feeds itself. Switch off the other bands' standing orders first."
 }
 
 test "the tip to save for farms says to switch off the standing orders that spend the wages" {

@@ -1,6 +1,6 @@
 import test_tabs { css }
 import ./helpers { first_years }
-import ./page_helpers { open_game }
+import ./page_helpers { advice_text, open_game }
 
 with test_tabs
 
@@ -60,4 +60,23 @@ test "a band with no farmland is promised no crop" {
   set_time_limit(120s)
   tab = open_game(world: :thule, plan: "+2m4 +5d4\n+1d4\n+1d4 +1g4\n+1d4 +1g4\n+1d4")
   expect tab.texts(css("#farm p")) == ["Grows nothing here, however warm it gets."]
+}
+
+test "a flooded band grows nothing, and drains sooner with each mirror that's parked" {
+  set_time_limit(120s)
+  tab = open_game(plan: first_years(:hibernia, 5) + "\n+3f4\n.\n.")
+  row_and_reading = css("#band-equator .outlook, #reading")
+  expect tab.texts(row_and_reading) == ["Flooded", "23.0° up 1.5° this year"]
+  expect tab.texts(css("#farm :is(.count, p, button)"))
+    == ["2/4", "Grows up to 10 rations a year, but none this year.", "Under water"]
+
+  tab.click("Park")
+  expect tab.texts(row_and_reading) == ["Drains in 2 years", "23.0° down 0.7° this year"]
+  expect advice_text(tab)
+    == "The Equator is under water, and loses a farm each year. Park a mirror."
+
+  tab.click("Park")
+  expect tab.texts(row_and_reading) == ["Drains this year", "23.0° down 3.0° this year"]
+  expect tab.texts(css("#harvest dd"))[0] == "20"
+  expect advice_text(tab) == "The farms can feed 2 more. Wake them, and they'll earn their keep."
 }

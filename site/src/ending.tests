@@ -1,6 +1,6 @@
 import test_tabs { BrowserTab, css }
-import ./helpers { first_years, quiet_until }
-import ./page_helpers { census, open_game }
+import ./helpers { first_years, nearly_won_until, quiet_until }
+import ./page_helpers { advice_text, census, open_game, wake_note }
 
 with test_tabs
 
@@ -22,6 +22,32 @@ test "a win is announced, kept as a record, and followed by another world" {
   tab.click("New game")
   expect tab.texts(css(".facts"))
     == ["300 colonists · won in 23 years", "240 colonists", "320 colonists"]
+}
+
+test "a won game meets every goal, and offers another game but no going back" {
+  set_time_limit(120s)
+  tab = open_game(plan: first_years(:hibernia, 23))
+  expect tab.texts(css("#ending-story"))
+    == ["All 300 colonists walk under Hibernia's sky, and its farms feed them."]
+  expect tab.texts(css(".ending button")) == ["Look at the planet", "Choose a world"]
+
+  tab.click("Look at the planet")
+  expect (tab.count(css(".goals li")), tab.count(css(".goals .met"))) == (4, 4)
+  expect advice_text(tab) == "You've won. Try for fewer years, or choose another world."
+  expect wake_note(tab) == "The vault is empty."
+  tab.click("Play again")
+  expect tab.texts(css(".worlds h2")) == ["Choose a world"]
+}
+
+test "a crew that does nothing runs out of food, and the vault is shut" {
+  set_time_limit(120s)
+  tab = open_game()
+  for _ in 0..11 { tab.click("End year") }
+  expect tab.texts(css("#ending-story"))
+    == ["The food ran out. All 300 colonists are safe in the vault, with nobody left to wake them."]
+  tab.click("Look at the planet")
+  expect advice_text(tab) == "This game is over. Take some years back, or start again."
+  expect wake_note(tab) == "The vault is shut."
 }
 
 test "a lost game takes no more orders, but can be wound back and lost again" {
@@ -70,6 +96,25 @@ test "the game ends with its fortieth year" {
   expect tab.is_visible("Hibernia · Year 40 of 40")
   tab.click("End year")
   expect tab.is_visible("30 colonists are awake, and 270 will sleep on until another dawn.")
+}
+
+test "waking the last sleepers in year 39 leaves the colony a harvest short" {
+  set_time_limit(120s)
+  tab = open_game(plan: nearly_won_until(39))
+  tab.click("Wake 70")
+  for _ in 0..2 { tab.click("End year") }
+  expect tab.texts(css("#ending-title, #ending-story")) == [
+    "The vault's power has run out",
+    "Everyone is awake, but the farms didn't feed them all for 3 years running.",
+  ]
+  tab.click("Look at the planet")
+  expect tab.texts(css(".goals li")) == [
+    "A band holds unaided (done)",
+    "First harvest (done)",
+    "Everyone awake (done)",
+    "Harvests that feed all: 2/3",
+  ]
+  expect tab.count(css(".goals .met")) == 3
 }
 
 test "the ending speaks of a lone survivor as one colonist" {

@@ -44,3 +44,15 @@ test "the page says that too few years are left in years 39 and 40, and not in 3
     expect advice_text(tab) == "Too few years are left to win. Go back, or start again."
   }
 }
+
+test "farms that can feed everyone wake nobody until their harvest is in store" {
+  set_time_limit(120s)
+  tab = open_game(plan: first_years(:hibernia, 20))
+
+  // This takes back the end of year 20, and leaves its orders.
+  tab.click("Undo")
+  expect census(tab) == "230 awake + 70 asleep = 300" and rations(tab) == "230"
+  expect tab.texts(css("#harvest dd"))[0] == "310"
+  expect advice_text(tab)
+    == "The farms can feed everyone. End the year, and store the harvest to wake more."
+}

@@ -37,3 +37,13 @@ test "the logbook starts empty" {
   tab.click("Logbook")
   expect tab.is_visible("No year has ended yet.")
 }
+
+test "the logbook puts the latest year first, until Year is clicked" {
+  set_time_limit(120s)
+  tab = open_game(plan: first_years(:hibernia, 8))
+  tab.click("Logbook")
+  years = css("tbody td:first-child")
+  expect tab.texts(years) == ["8", "7", "6", "5", "4", "3", "2", "1"]
+  tab.click("Year")
+  expect tab.texts(years) == ["1", "2", "3", "4", "5", "6", "7", "8"]
+}

@@ -50,6 +50,8 @@ pub fn rations_and_credits(tab: BrowserTab) -> (Text, Text) { (rations(tab), cre
 
 pub fn food_note(tab: BrowserTab) -> Text { only_text(tab, "#food .note") }
 
+pub fn wake_note(tab: BrowserTab) -> Text { only_text(tab, "#wake-note") }
+
 // The credits, the rations and the next harvest, each followed by its note.
 pub fn stores(tab: BrowserTab) -> List<Text> { tab.texts(css(".stores dd")) }
 

@@ -1,7 +1,7 @@
 // The notes in the bottom bar on how long the food will last.
 import test_tabs { css }
 import ./helpers { game_after, quiet_until }
-import ./page_helpers { census, food_note, open_game, rations, stores }
+import ./page_helpers { census, food_note, open_game, rations, stores, wake_note }
 
 with test_tabs
 
@@ -24,8 +24,7 @@ test "from year 31, food that will last through year 40 is enough to the end" {
   expect stores(tab)[2..] == ["320", "Enough to the end", "40", "30 to feed"]
   for (count, lasts) in [(60, "to the end"), (70, "for 4 years")] {
     tab.type("Sleepers to wake", "{count}")
-    expect tab.texts(css("#wake-note"))
-      == ["+{2 * count} credits a year. Food is then enough {lasts}."]
+    expect wake_note(tab) == "+{2 * count} credits a year. Food is then enough {lasts}."
     tab.click("Wake {count}")
     expect food_note(tab) == "Enough {lasts}"
     tab.click("Undo")
@@ -74,9 +73,9 @@ test "the food is forecast with the harvests that standing orders will bring" {
   tab = open_game(plan: "+2m4 +k4" + "\n.".repeat(5))
   for key in ["f", "f", "f", "shift+m", "shift+m"] { tab.press(key) }
   tab.type("Sleepers to wake", "18")
-  expect tab.texts(css("#wake-note")) == ["+36 credits a year. Food is then enough for 2 years."]
+  expect wake_note(tab) == "+36 credits a year. Food is then enough for 2 years."
   tab.press("h")
-  expect tab.texts(css("#wake-note")) == ["+36 credits a year. Food is then enough for 10+ years."]
+  expect wake_note(tab) == "+36 credits a year. Food is then enough for 10+ years."
   tab.click("Wake 18")
   expect food_note(tab) == "Enough for 10+ years"
   tab.press("h")
