@@ -5,6 +5,7 @@ import ./farming
 import ./forecast { Outlook, Prospect }
 import ./game { Game }
 import ./standing
+import ./unaided
 import ./words
 import ./worlds { Latitude }
 
@@ -232,7 +233,7 @@ fn on_the_first_thaw(played: Game, outlooks: [Outlook]) -> Advice {
       text: "The {at.label} has no farmland. Put all you have on the {best.label} instead.",
       about: best,
     }
-    [at] if forecast.tipping_point(estate.bands, Int(at)) is none => Advice {
+    [at] if unaided.tipping_point(estate.bands, Int(at)) is none => Advice {
       text: "The {at.label} can't hold unaided. Put all you have on the {best.label} instead.",
       about: best,
     }

@@ -183,7 +183,7 @@ test "wherever the player begins, the opening advice points at a band that's wor
       if told.about is some(at) {
         expect world.plots(at) > 0
         will_thaw = forecast.outlooks(played)[Int(at)].thaws is some(1..=2)
-        expect will_thaw or forecast.tipping_point(played.estate.bands, Int(at)) is not none
+        expect will_thaw or unaided.tipping_point(played.estate.bands, Int(at)) is not none
       }
 
       while played.apply(:add(item, begun)) {}
@@ -279,7 +279,7 @@ test "the advice doesn't give up on farms that a neighbor's standing order is fl
   status = words.status(
     played.estate.band(:equator).temperature,
     forecast.outlooks(played)[4],
-    forecast.holds_unaided(played.estate.bands)[4],
+    unaided.holds_unaided(played.estate.bands)[4],
   )
   expect status.text == "Holds unaided"
   for _ in 0..10 { _ = played.apply(:end_year) }

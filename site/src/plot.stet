@@ -2,6 +2,7 @@
 import ./climate { degree }
 import ./forecast { Outlook, Prospect, horizon, track }
 import ./game { Game }
+import ./unaided
 import ./worlds { Latitude }
 
 const years_remembered = 8
@@ -39,20 +40,19 @@ pub fn Plot.new(played: Game, at: Latitude) -> Plot {
 
   claim forecast.is_outlook_of(result.outlook, played, Int(at))
   claim if result.unaided is some(line) {
-    line.size == 11 and every years, temperature in line {
-      temperature == forecast.abandoned(now, Int(at), years)
-    }
+    line.size == 11
+      and every years, temperature in line { temperature == unaided.abandoned(now, Int(at), years) }
   }
 
   claim (result.unaided is none) == every years, temperature in result.as_it_stands {
-    (temperature - forecast.abandoned(now, Int(at), years)).abs() < 100
+    (temperature - unaided.abandoned(now, Int(at), years)).abs() < 100
   }
 
   claim if result.with_dust_kept_up is some(line) {
     line == track(forecast.as_it_stands(forecast.with_dust_kept_up(played, at), 10), Int(at))
   }
 
-  claim result.tipping_point == forecast.tipping_point(now, Int(at)).map(point => Int(point))
+  claim result.tipping_point == unaided.tipping_point(now, Int(at)).map(point => Int(point))
 
   // Nothing is told of a year that never comes.
   spec told = result.outlook
@@ -79,8 +79,8 @@ pub fn Plot.new(played: Game, at: Latitude) -> Plot {
       track(forecast.as_it_stands(forecast.with_dust_kept_up(played, at), horizon), index),
       as_it_stands,
     ),
-    unaided: if_apart(track(forecast.unaided(bands)[..=horizon], index), as_it_stands),
-    tipping_point: forecast.tipping_point(bands, index).map(point => Int(point)),
+    unaided: if_apart(track(unaided.next_century(bands)[..=horizon], index), as_it_stands),
+    tipping_point: unaided.tipping_point(bands, index).map(point => Int(point)),
     outlook: forecast.outlooks(played)[index],
   }
 }

@@ -7,6 +7,7 @@ import ./estate { Standing }
 import ./forecast { Prospect }
 import ./game { Order }
 import ./standing
+import ./unaided
 import ./worlds { Latitude, World }
 
 live saved = storage.slot("cold-planet.campaign", Campaign())
@@ -26,7 +27,7 @@ pub live prepared = standing.carried_out(@current.estate)
 
 pub live future = forecast.as_it_stands(Prospect(@current), forecast.horizon)
 pub live outlooks = forecast.outlooks(@current)
-pub live holds_unaided = forecast.holds_unaided(@current.estate.bands)
+pub live holds_unaided = unaided.holds_unaided(@current.estate.bands)
 pub live next_harvest = forecast.next_harvest(@current.estate)
 
 pub fn select(at: Latitude) { @selected = at }
