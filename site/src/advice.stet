@@ -2,6 +2,7 @@
 import ./climate { Aid }
 import ./estate { Estate, Standing }
 import ./farming
+import ./food
 import ./forecast { Outlook, Prospect }
 import ./game { Game }
 import ./standing
@@ -288,7 +289,7 @@ fn on_growing(played: Game, outlooks: [Outlook]) -> Advice {
   claim not result.is_urgent
 
   (estate, colony) = (played.estate, played.colony)
-  harvest = forecast.next_harvest(estate)
+  harvest = food.next_harvest(estate)
   if harvest >= colony.original and colony.asleep == 0 {
     left = game.harvests_to_win - played.full_harvests
     return Advice {

@@ -4,6 +4,7 @@ import widgets/toasts
 import ./campaign { Campaign }
 import ./chronicle
 import ./estate { Standing }
+import ./food
 import ./forecast { Prospect }
 import ./game { Order }
 import ./standing
@@ -28,7 +29,7 @@ pub live prepared = standing.carried_out(@current.estate)
 pub live future = forecast.as_it_stands(Prospect(@current), forecast.horizon)
 pub live outlooks = forecast.outlooks(@current)
 pub live holds_unaided = unaided.holds_unaided(@current.estate.bands)
-pub live next_harvest = forecast.next_harvest(@current.estate)
+pub live next_harvest = food.next_harvest(@current.estate)
 
 pub fn select(at: Latitude) { @selected = at }
 

@@ -1,6 +1,7 @@
 // The bar along the bottom: who's awake, what they have to eat, and the button that ends the year.
 import icons { Icon }
-import ./forecast { Supply }
+import ./food { Supply }
+import ./forecast
 import ./game
 import ./session
 import ./standing
@@ -55,7 +56,7 @@ view Census() {
 }
 
 view Stores() {
-  live lasts = forecast.supply(session.current)
+  live lasts = food.supply(session.current)
 
   <div class="stores">
     <dl id="credits">
@@ -103,7 +104,7 @@ view Waking() {
   // Until the slider is moved, it offers as many as the next harvest has food to spare for.
   live most = if session.is_over { 0 } else { @colony.wakeable() }
   live count = min(@chosen else max(session.next_harvest - @colony.awake, 1), @most)
-  live lasts = forecast.supply(session.current, woken: @count)
+  live lasts = food.supply(session.current, woken: @count)
 
   <div class="waking">
     <input
