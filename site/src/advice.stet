@@ -3,8 +3,10 @@ import ./climate { Aid }
 import ./estate { Estate, Standing }
 import ./farming
 import ./food
-import ./forecast { Outlook, Prospect }
+import ./forecast { Prospect }
 import ./game { Game }
+import ./outlook { Outlook }
+import ./remedies
 import ./standing
 import ./unaided
 import ./words
@@ -102,7 +104,7 @@ spec fn gives_up_only_if_nothing_helps(played: Game, told: Advice) -> Bool {
   if told.is_urgent
       and told.about is some(at)
       and told.text.ends_with("in time, so farm elsewhere.") {
-    not forecast.spares_a_flood(played, forecast.with_bare_neighbors(played, at), at)
+    not remedies.spares_a_flood(played, remedies.with_bare_neighbors(Prospect(played), at), at)
   }
 }
 
@@ -179,13 +181,14 @@ fn way_to_cool(played: Game, at: Latitude) -> Cooling {
   estate = played.estate
   if estate.count(:mirror, at) > 0 and not estate.is_on(:hold, at) { return :park }
   if estate.count(:greenhouse, at) > 0 { return :sell }
-  if forecast.spares_a_flood(played, forecast.without_neighbors_aid(Prospect(played), at), at) {
+  now = Prospect(played)
+  if remedies.spares_a_flood(played, remedies.without_neighbors_aid(now, at), at) {
     has_held_mirrors =
       at.neighbors().any(it => estate.is_on(:hold, it) and estate.count(:mirror, it) > 0)
     return if has_held_mirrors { :strip_unheld } else { :strip }
   }
 
-  if forecast.spares_a_flood(played, forecast.with_bare_neighbors(played, at), at) {
+  if remedies.spares_a_flood(played, remedies.with_bare_neighbors(now, at), at) {
     :switch_off
   } else {
     :give_up

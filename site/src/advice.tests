@@ -7,7 +7,7 @@ import ./worlds { World }
 // The advice after a plan's last line, before that year is ended.
 fn advice_after(plan: Str, world: World = :hibernia) -> Advice {
   played = game_during(plan, world: world)
-  advise(played, forecast.outlooks(played))
+  advise(played, outlook.of_each_band(played))
 }
 
 fn advice_in_year(year: Size, orders: Str = ".") -> Text {
@@ -73,7 +73,7 @@ const strip_neighbors =
 
 // Does what the advice says about a flood, and returns false if there's nothing to do.
 fn follow_flood_advice(edit played: Game) -> Bool {
-  told = advise(played, forecast.outlooks(played))
+  told = advise(played, outlook.of_each_band(played))
   at = told.about else return false
   if not (told.text.contains("will flood") or told.text.contains("under water")) { return false }
   for (remedy, item) in [("Park a mirror", Item.mirror), ("Sell a greenhouse", :greenhouse)] {
@@ -179,10 +179,10 @@ test "wherever the player begins, the opening advice points at a band that's wor
   var played = game.replay(world, [:add(:mirror, begun), :add(:mirror, begun)])
   while played.outcome() is none and played.estate.band(begun).temperature < 0 {
     for item in [Item.dust, :greenhouse] {
-      told = advise(played, forecast.outlooks(played))
+      told = advise(played, outlook.of_each_band(played))
       if told.about is some(at) {
         expect world.plots(at) > 0
-        will_thaw = forecast.outlooks(played)[Int(at)].thaws is some(1..=2)
+        will_thaw = outlook.of_each_band(played)[Int(at)].thaws is some(1..=2)
         expect will_thaw or unaided.tipping_point(played.estate.bands, Int(at)) is not none
       }
 
@@ -278,7 +278,7 @@ test "the advice doesn't give up on farms that a neighbor's standing order is fl
   var played = game_during(plan + " -k3 -h3 -6m3 -4g3 -k5 -h5 -6m5 -4g5", world: :ember)
   status = words.status(
     played.estate.band(:equator).temperature,
-    forecast.outlooks(played)[4],
+    outlook.of_each_band(played)[4],
     unaided.holds_unaided(played.estate.bands)[4],
   )
   expect status.text == "Holds unaided"
@@ -380,7 +380,7 @@ test "the advice never suggests selling rations" (
   detour: List<game.Order>,
 ) {
   played = game_with_detour(world, order_count, detour)
-  told = advise(played, forecast.outlooks(played)).text.lower_ascii()
+  told = advise(played, outlook.of_each_band(played)).text.lower_ascii()
   rest = told.replace("sell a greenhouse", "").replace("undo the sale", "")
   expect not rest.contains("sell") and not rest.contains("sale")
 }

@@ -1,6 +1,7 @@
 import ./estate { Switches }
 import ./game { Game, Order }
 import ./helpers { game_after, game_during, game_with_detour, quiet_until, switching, winning_plan }
+import ./outlook
 import ./worlds { World }
 
 test "what's forecast is what happens" (world: World, order_count: u8, detour: List<Order>) {
@@ -32,8 +33,8 @@ test "keeping the dust up is forecast as topping it up each year" {
 }
 
 test "a forecast buys only the dust that the credits and the wages will pay for" {
-  expect outlooks(game_during("+2m4 +k4"))[4].thaws == 6
-  expect outlooks(game_during("+2m4 +k4 +1g0"))[4].thaws == 7
+  expect outlook.of_each_band(game_during("+2m4 +k4"))[4].thaws == 6
+  expect outlook.of_each_band(game_during("+2m4 +k4 +1g0"))[4].thaws == 7
   played = game_during("+2m4 +k4 +1g0" + "\n.".repeat(7))
   expect played.past[6].bands[4].temperature < 0 and played.estate.bands[4].temperature is 370..=379
 }
@@ -47,12 +48,4 @@ test "a forecast runs on past the end of a game, whether it's won, lost or out o
   played = game_after(plan)
   expect played.outcome() == some(outcome)
   expect as_it_stands(Prospect(played), horizon)[1..].all(bands => bands[0].aid.dust == 4)
-}
-
-test "an outlook gives the first year of each crossing" {
-  expect outlook([-50, 0, 2199, 2200, 2199, 0, -1, 0])
-    == Outlook { thaws: 1, floods: 3, drains: 4, refreezes: 6 }
-
-  nothing = Outlook { thaws: none, floods: none, drains: none, refreezes: none }
-  expect outlook(each([], [5], [-3000, -1, -3000])) == nothing
 }

@@ -1,7 +1,8 @@
 // What the temperature chart shows for one band, and where on the canvas that goes.
 import ./climate { degree }
-import ./forecast { Outlook, Prospect, horizon, track }
+import ./forecast { Prospect, horizon, track }
 import ./game { Game }
+import ./outlook { Outlook }
 import ./unaided
 import ./worlds { Latitude }
 
@@ -38,7 +39,7 @@ pub fn Plot.new(played: Game, at: Latitude) -> Plot {
     temperature == forecast.left_alone(played, Int(at), years)
   }
 
-  claim forecast.is_outlook_of(result.outlook, played, Int(at))
+  claim outlook.is_outlook_of(result.outlook, played, Int(at))
   claim if result.unaided is some(line) {
     line.size == 11
       and every years, temperature in line { temperature == unaided.abandoned(now, Int(at), years) }
@@ -81,7 +82,7 @@ pub fn Plot.new(played: Game, at: Latitude) -> Plot {
     ),
     unaided: if_apart(track(unaided.next_century(bands)[..=horizon], index), as_it_stands),
     tipping_point: unaided.tipping_point(bands, index).map(point => Int(point)),
-    outlook: forecast.outlooks(played)[index],
+    outlook: outlook.of_each_band(played)[index],
   }
 }
 

@@ -7,6 +7,7 @@ import ./estate { Standing }
 import ./food
 import ./forecast { Prospect }
 import ./game { Order }
+import ./outlook
 import ./standing
 import ./unaided
 import ./worlds { Latitude, World }
@@ -27,7 +28,7 @@ pub var selected = Latitude.equator
 pub live prepared = standing.carried_out(@current.estate)
 
 pub live future = forecast.as_it_stands(Prospect(@current), forecast.horizon)
-pub live outlooks = forecast.outlooks(@current)
+pub live outlooks = outlook.of_each_band(@current)
 pub live holds_unaided = unaided.holds_unaided(@current.estate.bands)
 pub live next_harvest = food.next_harvest(@current.estate)
 

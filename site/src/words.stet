@@ -2,7 +2,7 @@
 import ./climate
 import ./estate { Obstacle }
 import ./farming
-import ./forecast { Outlook }
+import ./outlook { Outlook }
 
 // This rounds down, so that a band never reads 0.0° before it has thawed, or 22.0° before it
 // floods.
