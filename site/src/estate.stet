@@ -194,6 +194,38 @@ pub fn Estate.remove(edit self, item: Item, at: Latitude) -> Bool {
   true
 }
 
+// Parks all of a band's mirrors, or sells all of its greenhouses.
+pub fn Estate.remove_all(edit self, item: Item, at: Latitude) {
+  require item is :mirror | :greenhouse
+  claim differs_only_by_removal(old self, self, old @count(item, at), item, at)
+
+  loop {
+    invariant differs_only_by_removal(
+      old self,
+      self,
+      old @count(item, at) - @count(item, at),
+      item,
+      at,
+    )
+
+    if not @remove(item, at) { return }
+  }
+}
+
+// This many of a band's mirrors have been parked, or of its greenhouses sold.
+spec fn differs_only_by_removal(
+  was: Estate,
+  now: Estate,
+  count: Int,
+  item: Item,
+  at: Latitude,
+) -> Bool {
+  differs_only_by(was, now, -count, item, at)
+    and same_temperatures(now.bands, was.bands)
+    and now.parked_mirrors == was.parked_mirrors + (if item == :mirror { count } else { 0 })
+    and now.credits == was.credits + (if item == :greenhouse { 12 * count } else { 0 })
+}
+
 pub fn Estate.is_on(self, standing: Standing, at: Latitude) -> Bool {
   match standing {
     :keep_dusted => @switches[Int(at)].keep_dusted

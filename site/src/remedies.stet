@@ -1,6 +1,6 @@
 // Tries ways to spare a band a flood, by forecasting the planet with each.
 import ./climate
-import ./estate { Estate, Item, Standing }
+import ./estate { Estate, Standing }
 import ./farming { flood_point }
 import ./forecast { Prospect, after_ending, as_it_stands, track }
 import ./game { Game }
@@ -43,10 +43,8 @@ pub fn without_neighbors_aid(start: Prospect, at: Latitude) -> Prospect {
       is_stripped(start.estate, stripped.estate, band, neighbors[..done].has(band))
     }
 
-    remove_all(edit stripped.estate, :greenhouse, beside)
-    if not stripped.estate.is_on(:hold, beside) {
-      remove_all(edit stripped.estate, :mirror, beside)
-    }
+    stripped.estate.remove_all(:greenhouse, beside)
+    if not stripped.estate.is_on(:hold, beside) { stripped.estate.remove_all(:mirror, beside) }
   }
 
   stripped
@@ -93,23 +91,4 @@ spec fn is_only_scrapped(was: Estate, now: Estate) -> Bool {
     and standing.all_mirrors(now) == standing.all_mirrors(was)
     and estate.same_temperatures(now.bands, was.bands)
     and (now.world, now.farms) == (was.world, was.farms)
-}
-
-fn remove_all(edit owned: Estate, item: Item, at: Latitude) {
-  require item is :mirror | :greenhouse
-  claim is_only_scrapped(old owned, owned) and owned.switches == old owned.switches
-  claim estate.differs_only_by(old owned, owned, -old owned.count(item, at), item, at)
-
-  loop {
-    invariant is_only_scrapped(old owned, owned)
-    invariant estate.differs_only_by(
-      old owned,
-      owned,
-      owned.count(item, at) - old owned.count(item, at),
-      item,
-      at,
-    )
-
-    if not owned.remove(item, at) { return }
-  }
 }

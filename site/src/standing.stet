@@ -208,7 +208,7 @@ fn hold(edit owned: Estate) {
         }
     }
 
-    if owned.is_on(:hold, at) { park_all(edit owned, at) }
+    if owned.is_on(:hold, at) { owned.remove_all(:mirror, at) }
   }
 
   turns = serving_order(owned)
@@ -248,23 +248,6 @@ spec fn moves_only_mirrors(was: Estate, now: Estate) -> Bool {
   leaves_the_rest(was, now)
     and now.credits == was.credits
     and every at in 0..band_count { loads_added(was, now, at) == 0 }
-}
-
-fn park_all(edit owned: Estate, at: Latitude) {
-  claim moves_only_mirrors(old owned, owned)
-  claim estate.differs_only_by(old owned, owned, -old owned.count(:mirror, at), :mirror, at)
-
-  loop {
-    invariant estate.differs_only_by(
-      old owned,
-      owned,
-      owned.count(:mirror, at) - old owned.count(:mirror, at),
-      :mirror,
-      at,
-    )
-
-    if not owned.remove(:mirror, at) { return }
-  }
 }
 
 fn aim_enough(edit owned: Estate, at: Latitude) {
