@@ -1,11 +1,12 @@
 // The goals along the top, and the line of advice over the bottom bar.
 import icons { Icon }
 import ./advice
+import ./goals
 import ./session
 
 pub view Goals() {
   <ol class="goals" aria-label="Goals">
-    for i, goal in advice.goals(session.current, session.holds_unaided) key i {
+    for i, goal in goals.progress(session.current, session.holds_unaided) key i {
       <li class.met={goal.is_met}>
         <Icon name={if goal.is_met { icons.circle_check } else { icons.circle_dashed }}/>
         {goal.text}
