@@ -1,13 +1,22 @@
+import ./advice_words
 import ./estate { Item, Standing, Switches }
 import ./helpers {
   first_years, game_after, game_during, game_with_detour, nearly_won_until, quiet_until, switching,
 }
+import ./words
 import ./worlds { World }
 
+// What the page shows of the advice, which is all that these tests go by.
+data Told { text: Text, about: Latitude? = none, is_urgent: Bool = false }
+
+fn told_in(played: Game) -> Told {
+  given = advise(played, outlook.of_each_band(played))
+  Told { text: advice_words.text(given), about: given.about(), is_urgent: given.is_urgent() }
+}
+
 // The advice after a plan's last line, before that year is ended.
-fn advice_after(plan: Str, world: World = :hibernia) -> Advice {
-  played = game_during(plan, world: world)
-  advise(played, outlook.of_each_band(played))
+fn advice_after(plan: Str, world: World = :hibernia) -> Told {
+  told_in(game_during(plan, world: world))
 }
 
 fn advice_in_year(year: Size, orders: Str = ".") -> Text {
@@ -73,7 +82,7 @@ const strip_neighbors =
 
 // Does what the advice says about a flood, and returns false if there's nothing to do.
 fn follow_flood_advice(edit played: Game) -> Bool {
-  told = advise(played, outlook.of_each_band(played))
+  told = told_in(played)
   at = told.about else return false
   if not (told.text.contains("will flood") or told.text.contains("under water")) { return false }
   for (remedy, item) in [("Park a mirror", Item.mirror), ("Sell a greenhouse", :greenhouse)] {
@@ -179,7 +188,7 @@ test "wherever the player begins, the opening advice points at a band that's wor
   var played = game.replay(world, [:add(:mirror, begun), :add(:mirror, begun)])
   while played.outcome() is none and played.estate.band(begun).temperature < 0 {
     for item in [Item.dust, :greenhouse] {
-      told = advise(played, outlook.of_each_band(played))
+      told = told_in(played)
       if told.about is some(at) {
         expect world.plots(at) > 0
         will_thaw = outlook.of_each_band(played)[Int(at)].thaws is some(1..=2)
@@ -195,12 +204,12 @@ test "wherever the player begins, the opening advice points at a band that's wor
 
 test "hunger comes before a flood, and with no rations it's all that's told" {
   thaw = "\n+1d4 +2g4\n+1d4 +2g4\n.\n."
-  expect advice_after("+2m4 +5d4 w18" + thaw, world: :ember) == Advice {
+  expect advice_after("+2m4 +5d4 w18" + thaw, world: :ember) == Told {
     text: "There's no food left. Ending this year loses the game, so go back a year or more.",
     is_urgent: true,
   }
 
-  expect advice_after("+2m4 +5d4 w16" + thaw, world: :ember) == Advice {
+  expect advice_after("+2m4 +5d4 w16" + thaw, world: :ember) == Told {
     text: "There's no food for 20 of the workers. They'll go back to sleep, and nobody will earn this year. The Equator will flood this year. Park a mirror.",
     about: :equator,
     is_urgent: true,
@@ -211,8 +220,7 @@ const too_late = "Too few years are left to win. Go back, or start again."
 
 test "the advice says when too few years are left for three full harvests" {
   expect advice_after(quiet_until(38) + "\n.").text.starts_with("The farms can feed 10 more.")
-  expect advice_after(quiet_until(each(39, 40)) + "\n.")
-    == Advice { text: too_late, is_urgent: true }
+  expect advice_after(quiet_until(each(39, 40)) + "\n.") == Told { text: too_late, is_urgent: true }
 }
 
 test "the full harvests so far count toward the three" {
@@ -226,8 +234,8 @@ test "the full harvests so far count toward the three" {
 
 test "only having no rations at all outranks having too few years" {
   // The first has a flood coming, and the second has 300 awake and 80 rations.
-  expect advice_after(quiet_until(39) + "\n+6m4") == Advice { text: too_late, is_urgent: true }
-  expect advice_after(quiet_until(38) + "\nw270\n.") == Advice { text: too_late, is_urgent: true }
+  expect advice_after(quiet_until(39) + "\n+6m4") == Told { text: too_late, is_urgent: true }
+  expect advice_after(quiet_until(38) + "\nw270\n.") == Told { text: too_late, is_urgent: true }
 
   // The flood spoils the harvest, and the workers have eaten all that was stored.
   expect advice_after(quiet_until(38) + "\nw270 +6m4\n.\n.").text
@@ -366,7 +374,7 @@ const no_food = "There's no food left. Ending this year loses the game, so "
 
 test "the advice is to undo a sale that emptied the stores this year, whatever came after it" {
   plan = each("r12", ".\nr11", "r1\nr10", "w8\nr10 +1g4 +k4", quiet_until(40) + "\nr36")
-  expect advice_after(plan) == Advice { text: no_food + "undo the sale.", is_urgent: true }
+  expect advice_after(plan) == Told { text: no_food + "undo the sale.", is_urgent: true }
 }
 
 test "empty stores aren't blamed on last year's sale, or on one that was refused" {
@@ -380,7 +388,7 @@ test "the advice never suggests selling rations" (
   detour: List<game.Order>,
 ) {
   played = game_with_detour(world, order_count, detour)
-  told = advise(played, outlook.of_each_band(played)).text.lower_ascii()
+  told = told_in(played).text.lower_ascii()
   rest = told.replace("sell a greenhouse", "").replace("undo the sale", "")
   expect not rest.contains("sell") and not rest.contains("sale")
 }

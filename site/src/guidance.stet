@@ -1,6 +1,7 @@
 // The goals along the top, and the line of advice over the bottom bar.
 import icons { Icon }
 import ./advice
+import ./advice_words
 import ./goals
 import ./session
 
@@ -19,10 +20,10 @@ pub view Goals() {
 pub view Advisor() {
   live tip = advice.advise(session.current, session.outlooks)
 
-  <div class="advisor" class.urgent={@tip.is_urgent}>
-    <Icon name={if @tip.is_urgent { icons.triangle_alert } else { icons.lightbulb }}/>
-    <p id="advice" role="status">{@tip.text}</p>
-    if @tip.about is some(at) and at != session.selected {
+  <div class="advisor" class.urgent={@tip.is_urgent()}>
+    <Icon name={if @tip.is_urgent() { icons.triangle_alert } else { icons.lightbulb }}/>
+    <p id="advice" role="status">{advice_words.text(@tip)}</p>
+    if @tip.about() is some(at) and at != session.selected {
       <button class="small" on.click={session.select(at)}>"Show me"</button>
     }
   </div>

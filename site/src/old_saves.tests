@@ -2,7 +2,10 @@
 // change to how games are saved.
 import test_tabs { BrowserTab, css }
 import ./helpers { first_years }
-import ./page_helpers { advice_text, census, credits, open_game, open_saved_text, rations_and_credits, stores, unreadable_notice }
+import ./page_helpers {
+  advice_text, census, credits, open_game, open_saved_text, rations_and_credits, stores,
+  unreadable_notice,
+}
 
 with test_tabs
 

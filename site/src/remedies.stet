@@ -8,8 +8,34 @@ import ./outlook
 import ./standing
 import ./worlds { Latitude }
 
+// The remedies, in the order in which they're tried. The two that strip the neighbors differ in
+// whether any held mirrors are left there.
+pub type Cooling = park | sell | strip | strip_unheld | switch_off | give_up
+
+// The mirrors on a held band aren't the player's to move, since the year's end shares them out
+// again.
+pub fn way_to_cool(played: Game, at: Latitude) -> Cooling {
+  owned = played.estate
+  if owned.count(:mirror, at) > 0 and not owned.is_on(:hold, at) { return :park }
+  if owned.count(:greenhouse, at) > 0 { return :sell }
+
+  now = Prospect(played)
+  if spares_a_flood(played, without_neighbors_aid(now, at), at) {
+    has_held_mirrors =
+      at.neighbors().any(it => owned.is_on(:hold, it) and owned.count(:mirror, it) > 0)
+    return if has_held_mirrors { :strip_unheld } else { :strip }
+  }
+
+  if spares_a_flood(played, with_bare_neighbors(now, at), at) { :switch_off } else { :give_up }
+}
+
+// Even with its neighbors left bare, the band wouldn't be spared a flooded year.
+pub spec fn is_beyond_help(played: Game, at: Latitude) -> Bool {
+  not spares_a_flood(played, with_bare_neighbors(Prospect(played), at), at)
+}
+
 // Whether a change would leave a band fewer years of flood, as far ahead as the warnings look.
-pub fn spares_a_flood(played: Game, changed: Prospect, at: Latitude) -> Bool {
+fn spares_a_flood(played: Game, changed: Prospect, at: Latitude) -> Bool {
   spec last = min(10, 40 - played.past.size)
   claim result
     == (spec_years_flooded(changed, at, last) < spec_years_flooded(Prospect(played), at, last))
@@ -29,7 +55,7 @@ fn years_flooded(start: Prospect, at: Size, years: Size) -> Size {
 
 // How things would be with the mirrors and greenhouses taken off a band's neighbors. Their dust
 // stays, since the player can't take that back, and so do the mirrors of one that's held.
-pub fn without_neighbors_aid(start: Prospect, at: Latitude) -> Prospect {
+fn without_neighbors_aid(start: Prospect, at: Latitude) -> Prospect {
   claim result.colony == start.colony and result.estate.switches == start.estate.switches
   claim is_only_scrapped(start.estate, result.estate)
   claim every band: Latitude {
@@ -52,7 +78,7 @@ pub fn without_neighbors_aid(start: Prospect, at: Latitude) -> Prospect {
 
 // How things would be with a band's neighbors' standing orders switched off, and then all of their
 // mirrors and greenhouses taken away.
-pub fn with_bare_neighbors(start: Prospect, at: Latitude) -> Prospect {
+fn with_bare_neighbors(start: Prospect, at: Latitude) -> Prospect {
   claim result.colony == start.colony and is_only_scrapped(start.estate, result.estate)
   claim every band: Latitude {
     (was, now) = (start.estate, result.estate)
