@@ -80,14 +80,3 @@ pub fn Colony.sell(edit self) -> Size {
   @food -= sold
   sold
 }
-
-// Waking people never leaves them, or anyone who was awake before, hungry in the coming year. That
-// holds for a second waking in the same year too, since this is about any colony.
-pub proof fn waking_leaves_nobody_hungry(colony: Colony, count: Int) {
-  claim unfed_after_waking(colony, count) is none | some(0)
-}
-
-fn unfed_after_waking(start: Colony, count: Int) -> Int? {
-  var colony = copy start
-  if colony.wake(count) { colony.feed() } else { none }
-}

@@ -172,20 +172,54 @@ pub fn Game.outcome(self) -> Outcome? {
   if @past.size >= last_year { :out_of_time } else { none }
 }
 
-// Returns false if the order isn't allowed.
+// Returns false if the order isn't allowed. The claims are in groups by subject, and what a year's
+// end does to the food and the farms is claimed on the type.
 pub fn Game.apply(edit self, order: Order) -> Bool {
+  // Refusals. One changes nothing, and a game that's over refuses every order.
   claim if not result { identical(self, old self) }
   claim if old @outcome() is not none { not result }
 
-  // Whatever the order, more people are awake only if there's a year of food for them all.
-  claim if @colony.awake > old @colony.awake { @colony.food >= @colony.awake }
-  claim if order is not :end_year | :sell_rations { @colony.food == old @colony.food }
+  // The years. One can always be ended while a game is on. Temperatures move only then, and just as
+  // the energy balance says.
+  claim if order == :end_year { result == (old @outcome() is none) }
+  claim @past.size == old @past.size + if result and order == :end_year { 1 } else { 0 }
+  claim if result and order == :end_year {
+    @estate.bands == climate.after_a_year(standing.carried_out(old @estate).bands)
+  } else {
+    estate.same_temperatures(@estate.bands, old @estate.bands)
+  }
+
+  // The colonists. Only the order to wake them wakes anyone, and it's allowed just when there are
+  // that many asleep, and a year of food for everyone who'd be awake.
   claim if order is :wake(count) and old @outcome() is none {
     result == (1 <= count <= old @colony.asleep and old @colony.awake + count <= old @colony.food)
   }
 
-  // While a game is on, any rations can be sold, however few that leaves, except that in a year of
-  // waking there has to be one left for everyone awake.
+  claim if result {
+    @colony.awake == match order {
+      :wake(count) => old @colony.awake + count
+      :end_year => min(old @colony.awake, old @colony.food)
+      else => old @colony.awake
+    }
+  }
+
+  claim if result {
+    @has_woken_this_year() == match order {
+      :wake(_) => true
+      :end_year => false
+      else => old @has_woken_this_year()
+    }
+  }
+
+  // Whatever the order, more are awake only if there's a year of food for them all, and nobody goes
+  // back to sleep while there's a ration for them.
+  claim if @colony.awake > old @colony.awake { @colony.food >= @colony.awake }
+  claim @colony.awake >= min(old @colony.awake, old @colony.food)
+
+  // The food. Within a year only a sale changes it, so rations can't be bought. While a game is on,
+  // any can be sold, however few that leaves, except that in a year of waking there has to be one
+  // left for everyone awake.
+  claim if order is not :end_year | :sell_rations { @colony.food == old @colony.food }
   spec leaves_enough = not old @has_woken_this_year() or old @colony.food - 10 >= old @colony.awake
   claim if order == :sell_rations {
     result == (old @outcome() is none and old @colony.food > 0 and leaves_enough)
@@ -200,30 +234,7 @@ pub fn Game.apply(edit self, order: Order) -> Bool {
     }
   }
 
-  claim if result {
-    @has_woken_this_year() == match order {
-      :wake(_) => true
-      :end_year => false
-      else => old @has_woken_this_year()
-    }
-  }
-
-  // Rations can't be bought.
-  claim if order != :end_year { @colony.food <= old @colony.food }
-
-  // Nobody goes back to sleep while there's a ration for them.
-  claim @colony.awake >= min(old @colony.awake, old @colony.food)
-  claim if order == :end_year { result == (old @outcome() is none) }
-  claim @past.size == old @past.size + if result and order == :end_year { 1 } else { 0 }
-
-  // Temperatures move only as a year ends, and then just as the energy balance says.
-  claim if result and order == :end_year {
-    @estate.bands == climate.after_a_year(standing.carried_out(old @estate).bands)
-  } else {
-    estate.same_temperatures(@estate.bands, old @estate.bands)
-  }
-
-  // While a game is on, no fair purchase or removal is refused.
+  // Aid and farms. While a game is on, no fair purchase or removal is refused.
   claim if order is :add(item, at) and old @outcome() is none {
     result == (old @estate.obstacle(item, at) is none)
   }
@@ -232,14 +243,7 @@ pub fn Game.apply(edit self, order: Order) -> Bool {
     result == (item is :mirror | :greenhouse and old @estate.count(item, at) > 0)
   }
 
-  // A switch can always be thrown while a game is on, and nothing else throws one.
-  claim if order is :switch(which, at, is_on) {
-    result == (old @outcome() is none and old @estate.is_on(which, at) != is_on)
-  } else {
-    @estate.switches == old @estate.switches
-  }
-
-  // Within a year, aid and farms change only where an order says, and only by what it names.
+  // Within a year, they change only where an order says, and only by what it names.
   claim if result {
     match order {
       :add(item, at) => estate.differs_only_by(old @estate, @estate, 1, item, at)
@@ -252,7 +256,24 @@ pub fn Game.apply(edit self, order: Order) -> Bool {
     }
   }
 
-  // A year's end adds to a band only what its own standing orders look after.
+  // A mirror is parked only by the order to park it, or by a standing one.
+  claim if result {
+    @estate.parked_mirrors == match order {
+      :add(:mirror, _) => max(old @estate.parked_mirrors - 1, 0)
+      :remove(:mirror, _) => old @estate.parked_mirrors + 1
+      :end_year => standing.carried_out(old @estate).parked_mirrors
+      else => old @estate.parked_mirrors
+    }
+  }
+
+  // The standing orders. A switch can always be thrown while a game is on, and nothing else throws
+  // one. A year's end adds to a band only what its own switches look after.
+  claim if order is :switch(which, at, is_on) {
+    result == (old @outcome() is none and old @estate.is_on(which, at) != is_on)
+  } else {
+    @estate.switches == old @estate.switches
+  }
+
   claim if order == :end_year {
     every item: Item {
       every at: Latitude {
@@ -263,32 +284,13 @@ pub fn Game.apply(edit self, order: Order) -> Bool {
     }
   }
 
-  // Credits come only from wages, scrap and rations, and a mirror is parked only by the order to
-  // park it, or by a standing one.
+  // The credits. They come only from wages, scrap and rations, and no buying and selling within a
+  // year makes the colony richer.
   claim if result {
     @estate.credits == old @estate.credits + spec_income(old self, order)
   }
 
-  claim if result {
-    @estate.parked_mirrors == match order {
-      :add(:mirror, _) => max(old @estate.parked_mirrors - 1, 0)
-      :remove(:mirror, _) => old @estate.parked_mirrors + 1
-      :end_year => standing.carried_out(old @estate).parked_mirrors
-      else => old @estate.parked_mirrors
-    }
-  }
-
-  // No buying and selling within a year makes the colony richer.
   claim if order != :end_year { cash_value(self) <= cash_value(old self) }
-
-  // Only the order to wake them wakes anyone.
-  claim if result {
-    @colony.awake == match order {
-      :wake(count) => old @colony.awake + count
-      :end_year => min(old @colony.awake, old @colony.food)
-      else => old @colony.awake
-    }
-  }
 
   if @outcome() is not none { return false }
   match order {
