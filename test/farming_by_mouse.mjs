@@ -1,17 +1,12 @@
 #!/usr/bin/env node
 // With a large font on a small laptop, the mouse alone can farm and wake people.
 import assert from "node:assert/strict";
-import { firstYears, savedDuring, withTab } from "./support/browser.mjs";
-
-const windows = [
-  { font: 20, width: 1366, height: 650 },
-  { font: 20, width: 1280, height: 600 },
-  { font: 20, width: 1024, height: 768 },
-  { font: 24, width: 1280, height: 720 },
-];
+import { withTab } from "./support/browser.mjs";
+import { firstYears, savedDuring } from "./support/plans.mjs";
+import { smallLaptopsWithLargeFonts } from "./support/windows.mjs";
 
 await withTab(async (tab) => {
-  for (const size of windows) {
+  for (const size of smallLaptopsWithLargeFonts) {
     const expectText = async (selector, text) =>
       assert.equal(await tab.text(selector), text, `${selector} at ${JSON.stringify(size)}`);
 

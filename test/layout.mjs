@@ -2,8 +2,10 @@
 // With fonts from 16 to 24 pixels, in windows of 390 by 600 or more, every control can be reached
 // and every row read. With the usual font, all of the advice shows whenever End year does.
 // For a longer search, set DRAWS to the number of windows to draw for each scene.
-import { firstYears, savedDuring, withTab } from "./support/browser.mjs";
+import { withTab } from "./support/browser.mjs";
 import { layoutFaults } from "./support/layout_faults.mjs";
+import { firstYears, savedDuring } from "./support/plans.mjs";
+import { smallLaptopsWithLargeFonts } from "./support/windows.mjs";
 
 const nearlyWon = firstYears(23).replace(" w70", "");
 const crowded = savedDuring(`${firstYears(18)}\n-6m7 -3g7 +k7 +h7 +6m0\n.`);
@@ -39,12 +41,7 @@ const draw = (low, high) => low + ((seed = (seed * 48271) % 2147483647) % (high 
 
 // A layout is tightest just past the width where it takes over, in pixels or in ems.
 function windows() {
-  const sizes = [
-    { font: 20, width: 1366, height: 650 },
-    { font: 20, width: 1280, height: 600 },
-    { font: 20, width: 1024, height: 768 },
-    { font: 24, width: 1280, height: 720 },
-  ];
+  const sizes = [...smallLaptopsWithLargeFonts];
   for (const font of [16, 20, 24]) {
     const widths = [390, ...[640, 1000, 1180].flatMap((it) => [it + 1, (it * font) / 16 + 1])];
     for (const width of new Set(widths)) {

@@ -2,6 +2,9 @@
 // 4, which is the equator, and "-1g3" removes a greenhouse from band 3. Dust is "d", a farm is "f",
 // "w6" wakes six sleepers, and "." does nothing. "+k4" switches on Keep dusted for band 4, and
 // "-h4" switches off Hold at 12°. "r3" makes three sales of rations.
+//
+// The scripts in test/ share the winning plans in test/plans, and read this notation in
+// test/support/plans.mjs, so a change to it has to be made there too.
 import ./climate { Band }
 import ./estate { Item, Standing, Switches }
 import ./game { Game, Order }
@@ -81,91 +84,15 @@ pub fn nearly_won_until(year: Size) -> Text {
 }
 
 pub fn winning_plan(world: World) -> Str {
-  match world {
+  plan = match world {
     :hibernia => hibernia_plan
     :thule => thule_plan
     :ember => ember_plan
   }
+
+  plan.trim()
 }
 
-const hibernia_plan = """
-  +2m4 +5d4 w6
-  +1d4 +1g4
-  +1d4 +1g4
-  +1d4 +1g4
-  .
-  -2m4 +3f4 +2m5 w12
-  +1f4 +5d5
-  +1d5 +2g5 w10
-  +1d5 +1m5 +1g5
-  -3m5 +3f5 +3m3
-  +2f5 +3d3 w24
-  -1g4 +1f5 +3d3 +3g3 w21
-  -1g4 +1d3 +1m3 +5d6 +4g6 w15
-  -4m3 -1g4 +5f3 +5m6 +1d6
-  -1g5 +1d6 +5d7 +4g7 +1m7 w50
-  -1g5 -5m6 +4f6 +5m7 +1d7 +5d1 +4g1 +1m1
-  +1d7 +1d1 +3m1 +5d2 +1g2 w36
-  +1d1 +2m1 +1d2 +3g2 +1m2 w4
-  -1g3 -4m7 +4f7 +1d1 +5m2 +1d2
-  -2m1 -5m2 -1g5 -1g6 -1m7 +3f1 +5f2 w40
-  -2m1 -1m2 -1g3 +1m7 w70
-  -1m1 -1g3 -1m7
-  -1g2 +1m7 +1m1
-  """
-
-const thule_plan = """
-  +2m3 +5d3 w3
-  +1d3 +1g3
-  +1d3 +1g3
-  +1d3 +1g3
-  +1d3 +1g3
-  .
-  -2m3 +2f3 +2m5 w8
-  +1f3 +3d5 w2
-  +3d5 +1g5 w2
-  +1d5 +1m5
-  +1d5 +2g5 w3
-  +1d5 +1m5
-  -4m5 +2f5 +4m2 +1d2
-  +5d2 +1g2 w14
-  +1d2 +1m2 +1g2 w2
-  +1d2 +1m2
-  -6m2 +3f2 +6m6 +4d6 w2
-  +3f2 +1d6 w24
-  +1f2 +2d6 +4g6 w24
-  -6m6 +5f6 +6m7 +5d7 w3
-  +1d7 +4g7 +5d1 +1m1 w35
-  +1d7 +1d1 +2m1 +4g1 w5
-  +1d1 +3m1 w17
-  -4m7 +4f7 +2g2 +1d1 +5m0 +5d0 +1g0
-  -2m1 +6f1 +1m0 +1d0 +3g0 w54
-  -3m1 -1g3 +1d0 w30
-  +1d0
-  -1m7
-  """
-
-const ember_plan = """
-  +2m4 +5d4 w24
-  +1d4 +2g4
-  +1d4 +2g4
-  -2m4 +3f4 +2m5 +3d5
-  w12
-  -1g4 +2f4 w6
-  -1g4 +2f4 +2d5 w20
-  -1g4 +4d5 +3g5 w20
-  +1d5 +5d6 +4g6
-  -1g4 -2m5 +5f5 +2m6 +1d6
-  -1g5 +1d6 +3m6 w50
-  -2g5 -5m6 +4f6 +5m2 +5d2 +4g2
-  +1d2 +1m2 +5d1 +4g1 +5d8 +1g8 w36
-  -6m2 +5f2 +6m1 +1d1 +1d8 +3g8 +1m8 w4
-  +1d1 +1d8 +3m8 +5d7 +2g7 w35
-  +1d8 +2m8 +1d7 +2g7 +1m7 w10
-  -6m1 -2g6 +5f1 +1d8 +5m7 +1d7 +2m0 +5d0 +4g0 w5
-  -1m7 +1m1 +1d8 +1d0 +4m0 w50
-  -1m1 -1g2 -1g6 -5m7 -1m8 +2f8 +5f7 +1d0
-  -3m8 +1d0 w60
-  -1m0 +2f0 +1m8
-  -2m0 -1m8
-  """
+const hibernia_plan: Str = embed "../../test/plans/hibernia.txt"
+const thule_plan: Str = embed "../../test/plans/thule.txt"
+const ember_plan: Str = embed "../../test/plans/ember.txt"

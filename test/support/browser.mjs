@@ -1,7 +1,7 @@
 // Opens the built site in Chromium. Unlike a page test, this can set the browser's own font size.
 import { spawn } from "node:child_process";
 import { once } from "node:events";
-import { mkdtempSync, readFileSync, rmSync } from "node:fs";
+import { mkdtempSync, rmSync } from "node:fs";
 import { readFile } from "node:fs/promises";
 import { createServer } from "node:http";
 import { tmpdir } from "node:os";
@@ -137,30 +137,4 @@ class Tab {
   text(selector) {
     return this.run((selector) => document.querySelector(selector).textContent, selector);
   }
-}
-
-// The first years of the plan that wins on Hibernia. helpers.tests has it, and explains plans.
-export function firstYears(count) {
-  const plan = readFileSync("site/src/helpers.tests", "utf8").match(/hibernia_plan = """\n([^"]*)/);
-  return plan[1].split("\n").slice(0, count).join("\n");
-}
-
-const latitudes = `north_cap north_barrens north_plains north_tropic equator south_tropic
-  south_plains south_barrens south_cap`.split(/\s+/);
-const names = { d: "dust", m: "mirror", g: "greenhouse", f: "farm", k: "keep_dusted", h: "hold" };
-
-function ordersIn(word) {
-  if (word === ".") return [];
-  if (word[0] === "w") return [{ wake: Number(word.slice(1)) }];
-  if (word[0] === "r") return Array(Number(word.slice(1))).fill("sell_rations");
-  const target = [names[word.at(-2)], latitudes[word.at(-1)]];
-  if (word.length === 3) return [{ switch: [...target, word[0] === "+"] }];
-  return Array(Number(word[1])).fill({ [word[0] === "+" ? "add" : "remove"]: target });
-}
-
-// The saved game after a plan's last line, before that year is ended.
-export function savedDuring(plan) {
-  const years = plan.split("\n").map((line) => line.trim().split(" ").flatMap(ordersIn));
-  const orders = years.flatMap((year) => [...year, "end_year"]).slice(0, -1);
-  return JSON.stringify({ world: "hibernia", orders });
 }
