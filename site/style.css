@@ -9,6 +9,8 @@
   --space: #070b16;
   --panel: #101829;
   --line: #24304a;
+  --tile: #18233b;
+  --button-line: #3a4a70;
   --text: #e8eefb;
   --faint: #98a7c4;
   --sun: #ffc46b;

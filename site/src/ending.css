@@ -32,7 +32,7 @@ dd { font-size: 1.6rem; font-weight: 600 }
   padding: 12px;
   border: 1px solid var(--line);
   border-radius: 12px;
-  background: #18233b;
+  background: var(--tile);
   text-align: left;
   white-space: normal;
 }

@@ -7,7 +7,7 @@
   min-width: 0;
   padding: 8px 9px 9px;
   border-radius: 10px;
-  background: #18233b;
+  background: var(--tile);
 }
 
 h3 {
@@ -27,7 +27,7 @@ label { margin-top: 2px; font-size: 0.8rem }
 
 button {
   padding-inline: 8px;
-  border: 1px solid #3a4a70;
+  border: 1px solid var(--button-line);
   background: none;
   font-size: 0.8rem;
   white-space: nowrap;

@@ -36,7 +36,7 @@ dd { font-size: 1.45rem; font-weight: 600 }
 .waking { display: grid; grid-template-columns: 1fr 5.75rem; align-items: center; gap: 4px 10px }
 .waking input { width: 100%; min-width: 0 }
 .waking p { grid-column: 1 / -1 }
-#wake, #sell { border: 1px solid #3a4a70; background: #18233b; white-space: nowrap }
+#wake, #sell { border: 1px solid var(--button-line); background: var(--tile); white-space: nowrap }
 .onward { height: 3.25rem; padding-inline: 22px; font-size: 1.05rem; font-weight: 600 }
 
 /* These sit on the bar's edge, over End year and Sell, so that nothing moves as they come and go. */
