@@ -1,5 +1,35 @@
 @import "stet/look";
 
+/* The layouts
+
+   On a wide window the planet and the band's panel are side by side, over the bottom bar. The other
+   layouts are below. A query can't use a variable, so each is written out under its name in every
+   sheet that's listed for it, and all of those have to change together.
+
+   Large     106.25em or more, and 56.25em high: style.css
+             Everything is drawn larger.
+   Compact   73.75em or less: globe, vault
+             The bar drops its lights, and the sky runs to the window's edge until it's Stacked.
+   Stacked   max(62.5em, 1000px) or less: app, chart, ending, globe, guidance, vault
+             There's one column, and the advice sits on top of the bar.
+   Pinned    Stacked, but 20em or more, and 37.5em high: app
+             The advice and the bar stay in view as the page is scrolled.
+   Phone     40em or less: app, globe, guidance, shop, vault
+             The list of bands goes under the globe, and the shop's buttons are taller.
+   Narrow    Under 22.5em: shop
+             The shop has one column.
+   Tiny      Under 20em: app (where Pinned ends), ending, vault
+             The bar and the choice of a world take more rows.
+
+   One more goes by the width of the globe's stage, and not of the window.
+
+   Small globe   Under 42rem: band_list, globe
+                 The list of bands is narrower, with smaller type.
+
+   Sizes that have to hold text are in rems, and those of windows in ems, so that a larger font is
+   laid out as a smaller window would be. Two columns also need 1000 pixels, however small the font.
+   README.md, layout.tests and test/layout.mjs give some of these in pixels, at 16 to the em. */
+
 @palette { color: #ffb454; gray: cool }
 
 :root {
@@ -41,6 +71,7 @@ svg { flex: none }
 /* News appears over the sky, where it covers no control. */
 .toasts { --toasts-inset: 4.6rem auto auto 1.2rem; width: min(17rem, 60vw) }
 
+/* Large. */
 @media (width >= 106.25em) and (height >= 56.25em) {
   :root { font-size: 118% }
 }

@@ -1,6 +1,4 @@
-/* Widths and heights that have to hold text are in rems, and those of windows in ems, so that a
-   larger font is laid out as a smaller window would be. Two columns also need 1000 pixels, however
-   small the font. */
+/* style.css says what each layout is, and which sheets share its width. */
 .game {
   --least-height: 40.625rem;
   display: grid;
@@ -31,6 +29,7 @@
 .top:has(.alert) { flex-wrap: wrap }
 .game:has(.top .alert) { --least-height: 43.125rem }
 
+/* Stacked. */
 @media (width <= max(62.5em, 1000px)) {
   .game {
     grid-template: "top" "planet" "band" "vault" / minmax(0, 1fr);
@@ -46,12 +45,13 @@
   .dock { grid-area: vault; display: block }
 }
 
+/* Phone. */
 @media (width <= 40em) {
   .planet { grid-template-rows: auto }
 }
 
-/* The advice and the credits stay in view while the page is scrolled to the shop, if that leaves
-   room for it. */
+/* Pinned. The advice and the credits stay in view while the page is scrolled to the shop, if that
+   leaves room for it. */
 @media (20em <= width <= max(62.5em, 1000px)) and (height >= 37.5em) {
   .dock { position: sticky; bottom: 0; border-radius: 14px 14px 0 0; box-shadow: 0 -4px 10px var(--space) }
 

@@ -31,7 +31,7 @@
 .line :global(svg) { width: 11px; height: 11px }
 .standing { padding-inline: 2px; border-radius: 3px; background: var(--sun); color: var(--space) }
 
-/* Beside a small globe the rows are low and narrow. */
+/* Small globe. The rows are low and narrow. */
 @container (width < 42rem) {
   .band { gap: 0; padding-inline: 5px; line-height: 1.12 }
   .name, .degrees { font-size: 0.84rem }

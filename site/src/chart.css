@@ -26,6 +26,7 @@ figcaption span::before {
 .tipping { --stroke: 2px dotted #8fdc84; color: var(--thawed) }
 .tipping, .no-tipping { margin-left: auto; cursor: help }
 
+/* Stacked. */
 @media (width <= max(62.5em, 1000px)) {
   .paper { min-height: 200px }
 }

@@ -55,12 +55,13 @@ dd { font-size: 1.6rem; font-weight: 600 }
 .orb-thule { --belt: #2466ad }
 .orb-ember { --belt: #d9853b }
 
+/* Tiny. */
 @media (width < 20em) {
   .world { grid-template-columns: 52px 1fr }
   .facts { grid-column: 2 }
 }
 
-/* Where there's room, the ending leaves the planet in view. */
+/* Wider than Stacked. Where there's room, the ending leaves the planet in view. */
 @media (width > max(62.5em, 1000px)) {
   .beside-planet { margin-right: max(3vw, 50vw - 900px) }
 

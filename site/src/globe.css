@@ -25,17 +25,18 @@ canvas {
 
 .beside { position: absolute; inset: 5% 0 5% auto; width: var(--list-width) }
 
-/* Here band_list.css has smaller type. */
+/* Small globe. Here band_list.css has smaller type. */
 @container (width < 42rem) {
   .scene { --list-width: 13.2rem }
 }
 
-/* The sky can run to the window's edge, which leaves the globe a little larger. */
+/* Compact, but not Stacked. The sky can run to the window's edge, which leaves the globe a little
+   larger. */
 @media (max(62.5em, 1000px) < width <= 73.75em) {
   .stage { margin-left: -18px }
 }
 
-/* A phone hasn't the width for rows that are level with a whole globe, so they go under it. */
+/* Phone. There isn't the width for rows that are level with a whole globe, so they go under it. */
 @media (width <= 40em) {
   .stage { container-type: inline-size; padding-bottom: 10px }
   .scene { --height: min(51cqw, 300px); width: 100%; height: auto }

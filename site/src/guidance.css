@@ -43,6 +43,7 @@
   white-space: nowrap;
 }
 
+/* Stacked. */
 @media (width <= max(62.5em, 1000px)) {
   .goals { flex-basis: 100%; order: 1; justify-content: start; gap: 0 14px }
 
@@ -50,6 +51,7 @@
   .advisor { gap: 8px; min-height: 2.5rem; padding: 5px 10px; border-radius: 14px 14px 0 0 }
 }
 
+/* Phone. */
 @media (width <= 40em) {
   .advisor p { font-size: 0.84rem; line-height: 1.2 }
 }

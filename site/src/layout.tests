@@ -1,5 +1,5 @@
-// Where things are in windows of many sizes, with the usual font. test/layout.mjs tries other
-// fonts.
+// Where things are in windows of many sizes, with the usual font. style.css names the layouts, and
+// test/layout.mjs tries them with other fonts.
 import test_tabs { BrowserTab, css }
 import ./helpers { first_years, nearly_won_until }
 import ./page_helpers { advice_text, open_game, rations }

@@ -39,12 +39,14 @@ button {
 .add:disabled { border-color: var(--line); color: var(--faint); opacity: 0.8 }
 .remove:enabled:hover { background: var(--line) }
 
+/* Phone. */
 @media (width <= 40em) {
   button { height: auto; min-height: 2.4rem; padding-inline: 5px; line-height: 1.1 }
   .add { white-space: normal }
   label { min-height: 2rem; align-content: center }
 }
 
+/* Narrow. */
 @media (width < 22.5em) {
   .shop { grid-template-columns: 100% }
 }

@@ -53,10 +53,12 @@ dd { font-size: 1.45rem; font-weight: 600 }
   line-height: 1.3;
 }
 
+/* Compact. */
 @media (width <= 73.75em) {
   .pods { display: none }
 }
 
+/* Stacked. */
 @media (width <= max(62.5em, 1000px)) {
   .vault {
     grid-template-columns: minmax(0, 1fr) auto;
@@ -85,12 +87,13 @@ dd { font-size: 1.45rem; font-weight: 600 }
   .onward { height: 2.875rem; padding-inline: 12px; font-size: 0.95rem }
 }
 
+/* Phone. */
 @media (width <= 40em) {
   /* A sale can shorten this note, which would move Sell from under the player's finger. */
   .waking p { min-height: 2lh; line-height: 1.2 }
 }
 
-/* With a large font on a phone, the bar needs more rows. */
+/* Tiny. With a large font on a phone, the bar needs more rows. */
 @media (width < 20em) {
   .stores { display: flex; flex-wrap: wrap; gap: 6px 1rem }
   #credits { min-width: 5.5rem }
